@@ -1,0 +1,3 @@
+# paygap
+
+An exact rank test of pay within each job and location. SPEC.md describes it.
