@@ -1,0 +1,6 @@
+// The anonymous people whose pay is reviewed.
+import ./fraction { Fraction }
+
+pub type Group = first | second
+
+pub data Person { job: Text, location: Text, group: Group, pay: Fraction }

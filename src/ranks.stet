@@ -1,0 +1,80 @@
+// Ranks pay within one set of people, from 1 for the lowest. People with equal pay share the mean
+// of the ranks that they cover. That may end in a half, so everything here is counted in half
+// ranks.
+import ./fraction { Fraction }
+import ./people { Group, Person }
+
+// Returns 1 if `pay` is above `other`, -1 if it's below, and 0 if they're equal.
+spec fn outcome(pay: Fraction, other: Fraction) -> Int {
+  if other.is_below(pay) { 1 } else if pay.is_below(other) { -1 } else { 0 }
+}
+
+pub spec fn score_of(pay: Fraction, people: [Person]) -> Int {
+  people.sum(other => outcome(pay, other.pay))
+}
+
+// A score is how many half ranks someone is above the middle rank of their set. That's the number
+// of people who are paid less, minus the number who are paid more.
+pub fn score(pay: Fraction, people: [Person]) -> Int {
+  claim result == score_of(pay, people)
+
+  people.sum(other => pay.compare(other.pay))
+}
+
+pub proof fn score_is_the_mean_rank(pay: Fraction, people: [Person]) {
+  spec lowest_rank = people.count(other => other.pay.is_below(pay)) + 1
+  spec highest_rank = people.size - people.count(other => pay.is_below(other.pay))
+  claim score_of(pay, people) == (lowest_rank + highest_rank) - (people.size + 1)
+}
+
+pub proof fn equal_pay_gets_equal_rank(a: Fraction, b: Fraction, people: [Person]) {
+  require not a.is_below(b), not b.is_below(a)
+
+  claim score_of(a, people) == score_of(b, people)
+}
+
+pub proof fn higher_pay_gets_higher_rank(lower: Person, higher: Fraction, people: [Person]) {
+  require people.has(lower), lower.pay.is_below(higher)
+
+  claim score_of(lower.pay, people) < score_of(higher, people)
+}
+
+pub spec fn members(people: [Person], group: Group) -> [Person] {
+  people.filter(person => person.group == group)
+}
+
+// Over every pair of one person from `these` and one from `those`, this is how many more times the
+// first is paid more than less.
+pub spec fn net_pairs(these: [Person], those: [Person]) -> Int {
+  these.sum(person => score_of(person.pay, those))
+}
+
+// The gap is the sum of the first group's scores, so it's negative if that group ranks lower.
+pub fn gap(people: [Person]) -> Int {
+  claim result == members(people, :first).sum(person => score_of(person.pay, people))
+
+  // The gap never points at the wrong group, and pay differences within a group don't add to it.
+  claim result == net_pairs(members(people, :first), members(people, :second)) by {
+    pairs_split_by_group(members(people, :first), people)
+    pairs_are_opposite(members(people, :first), members(people, :first))
+  }
+
+  people.filter(person => person.group == :first).sum(person => score(person.pay, people))
+}
+
+proof fn pairs_split_by_group(these: [Person], people: [Person]) {
+  claim net_pairs(these, people)
+    == net_pairs(these, members(people, :first)) + net_pairs(these, members(people, :second))
+}
+
+proof fn pairs_are_opposite(these: [Person], those: [Person]) {
+  claim net_pairs(these, those) == -net_pairs(those, these)
+
+  sum_by_rows_or_columns(
+    these,
+    those,
+    (a, b) => outcome(a.pay, b.pay),
+    a => score_of(a.pay, those),
+    b => -score_of(b.pay, these),
+  )
+}

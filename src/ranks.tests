@@ -1,0 +1,17 @@
+import ./samples { team }
+
+test "tied people share the mean of their ranks" {
+  people = team("10 20.0", "20 30")  // The ranks are 1, 2.5, 2.5 and 4.
+  expect people.map(person => score(person.pay, people)) == [-3, 0, 0, 3]
+}
+
+test "the gap is negative when the first group is paid less" {
+  expect gap(team("1 2", "3 4 5")) == -6
+  expect gap(team("3 4 5", "1 2")) == 6
+  expect gap(team("1 2", "2 3")) == -3
+}
+
+test "only the order of pay matters" {
+  expect gap(team("1 1000000", "2 3")) == 0
+  expect gap(team("7 7", "7")) == 0
+}
