@@ -1,0 +1,65 @@
+import ./samples { person }
+
+const header = "job,location,group,pay\n"
+
+fn refusal(contents: [u8]) -> Text {
+  _ = read(contents) catch problem { return problem.message() }
+  "accepted"
+}
+
+test "columns are found by name, and others are ignored" {
+  roster =
+    read("\u{feff}Pay,id, Group ,LOCATION,job\r\n10.50,1,F,Oslo,\"Nurse, night\"\r\n9,2,M,Rio,Cook")
+  expect roster.people
+    == [person("Nurse, night", "Oslo", :first, "10.50"), person("Cook", "Rio", :second, "9")]
+}
+
+test "labels are in alphabetical order, whichever comes first" {
+  roster = read("{header}Cook,Rio,Men,9\nCook,Rio,female,8\n")
+  expect roster.label(:first) == "female" and roster.label(:second) == "Men"
+  expect roster.people == [person("Cook", "Rio", :second, "9"), person("Cook", "Rio", :first, "8")]
+}
+
+test "case, outer spaces and how an accent was typed don't make a new name" {
+  roster = read("{header}Cook,Li\u{e8}ge,F,1\n COOK ,lie\u{300}ge,f, 2 \ncook,Liege,M,3\n")
+  expect roster.people == [
+    person("Cook", "Li\u{e8}ge", :first, "1"),
+    person("Cook", "Li\u{e8}ge", :first, "2"),
+    person("Cook", "Liege", :second, "3"),
+  ]
+}
+
+test "only rows with nothing in them are skipped" {
+  expect read("{header}a,b,F,1\n\n,,,\na,b,M,0\n").people.size == 2
+  expect refusal("id,{header}7,,,,\n") == "line 2: job is blank"
+}
+
+test "a row that can't be used is refused by its line" {
+  start = "{header}a,b,F,1\na,b,M,2\n"
+  expect refusal("{start}a, ,F,3") == "line 4: location is blank"
+  expect refusal("{start}a,b,,3") == "line 4: group is blank"
+  expect refusal("{start}a,b,F,") == "line 4: pay is blank"
+  expect read("{start}a,b,F,{each("-3", "\"52,000\"", "n/a")}") fails :bad_pay(4)
+  expect refusal("{start}a,b,X,3")
+    == "line 4: there can only be two group labels, but there are three: F, M, X"
+  expect read("{start}{each("a,b,F,52,000", "a,b,F", "a,\"b,F,1")}") fails :bad_csv(csv.ParseError {
+    line: 4,
+    ..,
+  })
+}
+
+test "a file that can't be used is refused" {
+  expect read(each("", header)) fails :no_rows
+  expect read([0xff, 0xfe]) fails :not_utf8
+  expect read("job,location,group\n") fails :missing_column(:pay)
+  expect read("job;location;group;pay\n") fails :missing_column(:job)
+  expect refusal("job,location,group,pay,Pay\n") == "the header has more than one pay column"
+  expect refusal("{header}a,b,F,1\n") == "there have to be two group labels, but every row has F"
+}
+
+test "a damaged file is read or refused, and never panics" (position: u8, new_byte: u8?) {
+  var contents = copy "{header}\"a\",b,F,1.5\r\na,b,M,2\n".bytes
+  at = Int(position) % contents.size
+  if new_byte is some(byte) { contents[at] = byte } else { contents.truncate(at) }
+  expect not refusal(contents).is_empty()
+}
