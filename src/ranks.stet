@@ -78,3 +78,20 @@ proof fn pairs_are_opposite(these: [Person], those: [Person]) {
     b => -score_of(b.pay, these),
   )
 }
+
+pub proof fn equal_pay_has_no_gap(pay: Fraction, these: [Person], those: [Person]) {
+  require every person in these {
+    not person.pay.is_below(pay) and not pay.is_below(person.pay)
+  }
+
+  require every person in those {
+    not person.pay.is_below(pay) and not pay.is_below(person.pay)
+  }
+
+  claim net_pairs(these, those) == 0
+
+  prove score_of(pay, those) == 0
+  prove every person in these { score_of(person.pay, those) == 0 } by {
+    equal_pay_gets_equal_rank(person.pay, pay, those)
+  }
+}

@@ -1,0 +1,68 @@
+// Sorts people into sets with the same job and location. Nothing is ever compared across two sets.
+import ./people { Group, Person }
+import ./ranks
+
+pub type PaySet {
+  pub readonly job: Text,
+  pub readonly location: Text,
+  pub readonly people: List<Person>,
+}
+  claim @people.size > 0
+  claim every person in @people { person.job == @job and person.location == @location }
+
+// Why a set offers no comparison. Either way, every reassignment has a gap of zero.
+pub type Obstacle = only(Group) | equal_pay
+
+// Returns the sets in order of job and then location.
+pub fn split(people: [Person]) -> List<PaySet> {
+  // Each set has all the people of its job and location, and each person is in just one set.
+  claim every set in result {
+    set.people == people.filter(person => person.job == set.job and person.location == set.location)
+  }
+
+  claim every person in people {
+    result.count(set => set.job == person.job and set.location == person.location) == 1
+  }
+
+  var sets = List<PaySet>()
+  for (job, location), colleagues in people.group_by(person => (person.job, person.location)) {
+    sets.push(PaySet { job, location, people: colleagues })
+  }
+
+  sets.sort_by(set => (set.job[..], set.location[..]))
+  sets
+}
+
+pub fn PaySet.headcount(self, group: Group) -> Int {
+  @people.count(person => person.group == group)
+}
+
+// Returns none if the set can be compared.
+pub fn PaySet.obstacle(self) -> Obstacle? {
+  claim (result is none)
+    == (@headcount(:first) > 0 and @headcount(:second) > 0 and any a in @people {
+      any b in @people { a.pay.is_below(b.pay) }
+    })
+
+  claim if result is some(:only(group)) {
+    every person in @people { person.group == group }
+  }
+
+  // Leaving the set out never hides a gap.
+  claim if result is not none {
+    ranks.net_pairs(ranks.members(@people, :first), ranks.members(@people, :second)) == 0
+  }
+
+  someone = @people[0]
+  if @people.all(person => person.group == someone.group) { return :only(someone.group) }
+  if @people.all(person => person.pay.compare(someone.pay) == 0) {
+    proof ranks.equal_pay_has_no_gap(
+      someone.pay,
+      ranks.members(@people, :first),
+      ranks.members(@people, :second),
+    )
+    return :equal_pay
+  }
+
+  none
+}
