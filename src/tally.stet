@@ -1,0 +1,117 @@
+// Counts the reassignments of labels within one set, by the gap that each would produce.
+import big { Nat }
+
+// For each gap, this has the number of reassignments that produce it.
+pub type Tally = Map<Int, Nat>
+
+pub spec fn count_at(tally: Tally, gap: Int) -> Int {
+  if tally.get(gap) is some(count) { count.value() } else { 0 }
+}
+
+// No gap can be further from zero than this.
+spec fn reach(scores: [Int]) -> Int { scores.sum(score => max(score, -score)) }
+
+// This is the number of ways to give the first label to `labels` of the people, so that their
+// scores add up to `gap`. The last person either has that label or doesn't.
+spec fn ways(scores: [Int], labels: Int, gap: Int) -> Int {
+  claim if labels < 0 or labels > scores.size { result == 0 }
+  claim if max(gap, -gap) > reach(scores) { result == 0 }
+
+  last = scores.last() else return if labels == 0 and gap == 0 { 1 } else { 0 }
+  others = scores[..scores.size - 1]
+  ways(others, labels, gap) + ways(others, labels - 1, gap - last)
+}
+
+spec fn is_tally_of(tally: Tally, scores: [Int], labels: Int) -> Bool {
+  every gap: Int { count_at(tally, gap) == ways(scores, labels, gap) }
+}
+
+// Tallies every way to give the first label to `labels` of the people who have these scores.
+pub fn reassignments(scores: [Int], labels: Size) -> Tally {
+  require scores.sum(score => max(score, -score)) <= Int.max_value()
+
+  claim is_tally_of(result, scores, labels)
+
+  // tallies[k] covers the ways to give out k labels among the people so far.
+  var tallies = List.filled(labels + 1, Tally())
+  tallies[0][0] = Nat.from_u64(1)
+  for done in 0..scores.size {
+    invariant tallies.size == labels + 1
+    invariant every k in max(labels - (scores.size - done), 0)..=labels {
+      is_tally_of(tallies[k], scores[..done], k)
+    }
+
+    // With fewer labels than this given out, too few people are left to take the rest.
+    fewest = max(labels - (scores.size - done - 1), 0)
+    add_last_person(edit tallies, scores[..done + 1], fewest)
+    if fewest > 0 { tallies[fewest - 1] = Tally() }
+  }
+
+  tallies[labels]
+}
+
+// Extends the tallies from `fewest` on to cover the last of these people too.
+fn add_last_person(edit tallies: [Tally], scores: [Int], fewest: Size) {
+  proved require scores.size > 0, reach(scores) <= Int.max_value()
+  proved require every k in max(fewest - 1, 0)..tallies.size {
+    is_tally_of(tallies[k], scores[..scores.size - 1], k)
+  }
+
+  claim every k in fewest..tallies.size { is_tally_of(tallies[k], scores, k) }
+
+  for labels in reverse max(fewest, 1)..tallies.size {
+    invariant every k in 0..min(labels, tallies.size) { identical(tallies[k], old tallies[k]) }
+    invariant every k in labels..tallies.size { is_tally_of(tallies[k], scores, k) }
+
+    add_shifted(edit tallies[labels], tallies[labels - 1], scores[scores.size - 1])
+    proof last_has_label_or_not(
+      scores,
+      labels,
+      old tallies[labels],
+      old tallies[labels - 1],
+      tallies[labels],
+    )
+  }
+}
+
+proof fn last_has_label_or_not(
+  scores: [Int],
+  labels: Int,
+  without: Tally,
+  one_fewer: Tally,
+  sum: Tally,
+) {
+  require scores.size > 0, reach(scores) <= Int.max_value()
+  require is_tally_of(without, scores[..scores.size - 1], labels)
+  require is_tally_of(one_fewer, scores[..scores.size - 1], labels - 1)
+  require every gap: Int {
+    count_at(sum, gap)
+      == count_at(without, gap) + count_at(one_fewer, gap - scores[scores.size - 1])
+  }
+
+  claim is_tally_of(sum, scores, labels)
+}
+
+fn add_shifted(edit target: Tally, source: Tally, shift: Int) {
+  claim every gap: Int {
+    count_at(target, gap) == count_at(old target, gap) + count_at(source, gap - shift)
+  }
+
+  for gap, count in source {
+    invariant every at: Int {
+      count_at(target, at)
+        == count_at(old target, at)
+          + if _rest.has(at - shift) { 0 } else { count_at(source, at - shift) }
+    }
+
+    edit sum = target.get_or_insert(gap + shift, Nat.zero())
+    sum = sum.add(count)
+  }
+}
+
+// Returns the number of reassignments, whatever their gap.
+pub fn total(tally: Tally) -> Nat {
+  var sum = Nat.zero()
+  for _, count in tally { sum = sum.add(count) }
+  sum
+}
