@@ -1,0 +1,32 @@
+type Coefficients = List<u64> where 1 <= it.size <= 12
+type Exponent = Int where 0 <= it <= 9
+type Drawn = List<(Coefficients, Exponent)> where it.size <= 5
+
+fn long_multiply(a: [i128], b: [i128], prime: i128) -> List<i128> {
+  var product = List.filled(a.size + b.size - 1, i128(0))
+  for i, x in a {
+    for j, y in b { product[i + j] = (product[i + j] + x * y) % prime }
+  }
+
+  product
+}
+
+test "a power of 1 + x has the binomial coefficients" {
+  field = modular.fields(0)[0]
+  product = expand(field, [Power { base: [field.of(1), field.of(1)], exponent: 5 }])
+  expect product.map(residue => field.remainder(residue)) == [1, 5, 10, 10, 5, 1]
+}
+
+test "matches long multiplication" (drawn: Drawn) {
+  field = modular.fields(0)[0]
+  prime = i128(field.prime)
+  var expected: List<i128> = [1]
+  for (base, exponent) in drawn {
+    for _ in 0..exponent {
+      expected = long_multiply(expected, base.map(n => i128(n) % prime), prime)
+    }
+  }
+
+  powers = drawn.map(((base, exponent)) => Power { base: base.map(n => field.of(n)), exponent })
+  expect expand(field, powers).map(residue => i128(field.remainder(residue))) == expected
+}
