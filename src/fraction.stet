@@ -34,4 +34,4 @@ pub fn read_ratio(text: Str) -> Fraction? {
   Fraction { numerator, denominator }
 }
 
-fn power_of_ten(exponent: Size) -> Nat { Nat.from_u64(10).pow(exponent) }
+pub fn power_of_ten(exponent: Size) -> Nat { Nat.from_u64(10).pow(exponent) }
