@@ -1,0 +1,142 @@
+// Writes a review for people to read. It describes ranks, and never says why they differ.
+import printf
+import unicode
+import ./numbers
+import ./people { Group }
+import ./review { Compared, Review }
+import ./roster { Roster }
+import ./sets { PaySet }
+
+// Longer counts would fill the screen, so they're only printed on request.
+const max_count_digits = 30
+
+const caution = """
+  The probability is how often a gap this large would arise if labels were dealt at random within
+  each set. It doesn't show what caused a gap or how much money is involved, and a result that
+  isn't flagged doesn't show that pay is equal.
+
+  """
+
+pub data Detail { top: Size, all_digits: Bool }
+
+pub fn write(roster: Roster, review: Review, detail: Detail) -> Text {
+  var sections: List<Text> = [summary(roster, review, detail)]
+
+  // Gaps in opposite directions cancel in the total, so both are shown, the larger side first.
+  leading = lower_group(review.gap) else Group.first
+  for group in [leading, leading.other()] {
+    ranked = contributors(review.compared, group)
+    if not ranked.is_empty() {
+      sections.push(contributor_table(roster, ranked, group, detail.top))
+    }
+  }
+
+  if not review.uncompared.is_empty() { sections.push(uncompared_table(roster, review)) }
+  if not review.compared.is_empty() { sections.push(caution) }
+  sections.join("\n")
+}
+
+fn lower_group(gap: Int) -> Group? {
+  claim (result == some(Group.first)) == (gap < 0)
+  claim (result == some(Group.second)) == (gap > 0)
+
+  if gap < 0 { :first } else if gap > 0 { :second } else { none }
+}
+
+// Returns the sets in which the group ranks lower, with the largest gap first.
+fn contributors(compared: [Compared], group: Group) -> List<Compared> {
+  claim is_permutation(result, compared.filter(each => lower_group(each.gap) == some(group)))
+  claim every at in 1..result.size { result[at - 1].gap.abs() >= result[at].gap.abs() }
+
+  compared.filter(each => lower_group(each.gap) == some(group)).sorted_by(each => -each.gap.abs())
+}
+
+fn summary(roster: Roster, review: Review, detail: Detail) -> Text {
+  compared_people = review.compared.sum(each => each.set.people.size)
+  uncompared_people = review.uncompared.sum(each => each.set.people.size)
+  var rows: List<List<Text>> = [
+    ["Compared", sets_and_people(review.compared.size, compared_people)],
+    ["No comparison", sets_and_people(review.uncompared.size, uncompared_people)],
+  ]
+  if not review.compared.is_empty() {
+    rows.push(["Gap", gap_sentence(roster, review.gap)])
+    rows.push(["Reassignments", counts_sentence(review, detail)])
+    rows.push(["Probability", numbers.probability(review.probability)])
+  }
+
+  rows.push(["Threshold", "{review.threshold}"])
+  rows.push(["Result", verdict(review)])
+  unicode.format_table(rows, [])
+}
+
+fn sets_and_people(set_count: Int, headcount: Int) -> Text {
+  "{set_count.with_noun("set", "sets")}, {headcount.with_noun("person", "people")}"
+}
+
+fn gap_sentence(roster: Roster, gap: Int) -> Text {
+  group = lower_group(gap) else return "neither group ranks lower overall"
+  "{roster.label(group)} ranks lower overall, with a rank sum {numbers.ranks(gap.abs())} below what's expected"
+}
+
+fn counts_sentence(review: Review, detail: Detail) -> Text {
+  total = review.probability.denominator.decimal()
+  if total.size > max_count_digits and not detail.all_digits {
+    return "counted exactly, to {total.size} digits, which --all-digits prints"
+  }
+
+  "{review.probability.numerator} of {total} give a gap at least as large, in either direction"
+}
+
+fn verdict(review: Review) -> Str {
+  claim (result == flagged) == review.is_flagged
+
+  if review.is_flagged { return flagged }
+  if review.compared.is_empty() { return "Not flagged: no set offers a comparison" }
+  "Not flagged: the exact probability is above the threshold"
+}
+
+const flagged = "Flagged: the exact probability is at or below the threshold"
+
+fn set_headings(roster: Roster) -> List<Text> {
+  ["Job", "Location", roster.label(:first), roster.label(:second)]
+}
+
+fn set_cells(set: PaySet) -> List<Text> {
+  [set.job, set.location, "{set.headcount(:first)}", "{set.headcount(:second)}"]
+}
+
+fn contributor_table(roster: Roster, ranked: [Compared], group: Group, top: Size) -> Text {
+  label = printf.replace_control_chars(roster.label(group))
+  var rows: List<List<Text>> = [set_headings(roster) + ["{label} rank sum", "Expected", "Gap"]]
+  for each in ranked.first_items(top) {
+    expected = each.set.headcount(group) * (each.set.people.size + 1)
+    shortfall = each.gap.abs()
+    rows.push(
+      set_cells(each.set)
+        + [expected - shortfall, expected, shortfall].map(halves => numbers.ranks(halves))
+    )
+  }
+
+  var text = "Sets where {label} ranks lower, largest contribution first\n"
+  text.add(unicode.format_table(rows, [:left, :left, :right, :right, :right, :right, :right]))
+  if ranked.size > top {
+    rest = numbers.ranks(ranked[top..].sum(each => each.gap.abs()))
+    text.add("and {ranked.size - top} more, with a total gap of {rest}\n")
+  }
+
+  text
+}
+
+fn uncompared_table(roster: Roster, review: Review) -> Text {
+  var rows: List<List<Text>> = [set_headings(roster) + ["Reason"]]
+  for each in review.uncompared {
+    reason: Text = match each.obstacle {
+      :only(group) => "everyone is in group {roster.label(group)}"
+      :equal_pay => "everyone has the same pay"
+    }
+
+    rows.push(set_cells(each.set) + [reason])
+  }
+
+  "Sets that offer no comparison\n{unicode.format_table(rows, [:left, :left, :right, :right])}"
+}

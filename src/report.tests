@@ -1,0 +1,98 @@
+import ./threshold { Threshold }
+
+fn report_on(rows: Str, top: Size = 10, all_digits: Bool = false) -> Text {
+  read = roster.read("job,location,group,pay\n{rows}")
+  limit = Threshold.read("0.05") else panic("that's a threshold")
+  write(read, review.run(read.people, limit), Detail { top, all_digits })
+}
+
+// Returns that many sets of two people, where F is paid less.
+fn pairs(count: Size) -> Text {
+  List.filled_by(count, at => "Job {at},Oslo,F,1\nJob {at},Oslo,M,2\n").join("")
+}
+
+const mixed = """
+  Cook,Rio,F,9
+  Cook,Rio,M,8
+  Nurse,Rio,F,5
+  Nurse,Rio,F,4
+  Nurse,Rio,M,4
+  Nurse,Rio,M,3
+  Pilot,Rio,F,1
+  Pilot,Rio,M,2
+  Clerk,Oslo,M,7
+  Guard,Oslo,F,2
+  Guard,Oslo,M,2.0
+  """
+
+// The gaps are ±0.5, ±0.5 and one of -1.5, -1.5, 0, 0, 1.5 and 1.5. With ±1.5, three of the four
+// ways to label the pairs keep the total at least 1.5 from zero.
+test "a report shows both directions, and the sets with no comparison" {
+  expect report_on(mixed) == """
+    Compared       3 sets, 8 people
+    No comparison  2 sets, 3 people
+    Gap            M ranks lower overall, with a rank sum 1.5 below what's expected
+    Reassignments  12 of 24 give a gap at least as large, in either direction
+    Probability    0.5
+    Threshold      0.05
+    Result         Not flagged: the exact probability is above the threshold
+
+    Sets where M ranks lower, largest contribution first
+    Job    Location  F  M  M rank sum  Expected  Gap
+    Nurse  Rio       2  2         3.5         5  1.5
+    Cook   Rio       1  1           1       1.5  0.5
+
+    Sets where F ranks lower, largest contribution first
+    Job    Location  F  M  F rank sum  Expected  Gap
+    Pilot  Rio       1  1           1       1.5  0.5
+
+    Sets that offer no comparison
+    Job    Location  F  M  Reason
+    Clerk  Oslo      0  1  everyone is in group M
+    Guard  Oslo      1  1  everyone has the same pay
+
+    {caution}
+    """
+}
+
+test "with nothing to compare, there's no probability" {
+  expect report_on("Cook,Rio,F,1\nCook,Oslo,M,9") == """
+    Compared       0 sets, 0 people
+    No comparison  2 sets, 2 people
+    Threshold      0.05
+    Result         Not flagged: no set offers a comparison
+
+    Sets that offer no comparison
+    Job   Location  F  M  Reason
+    Cook  Oslo      0  1  everyone is in group M
+    Cook  Rio       1  0  everyone is in group F
+
+    """
+}
+
+test "gaps that cancel are still listed" {
+  text = report_on("{pairs(1)}Cook,Rio,F,2\nCook,Rio,M,1")
+  expect text.contains("neither group ranks lower overall") and text.contains("Probability    1\n")
+  expect text.contains("where F ranks lower") and text.contains("where M ranks lower")
+}
+
+test "six pairs that agree are flagged, and five aren't" {
+  expect report_on(pairs(6)).contains("Result         Flagged")
+  expect report_on(pairs(5)).contains("Result         Not flagged")
+}
+
+test "sets beyond the top few are added up" {
+  text = report_on(pairs(5), top: 2)
+  expect text.contains("Job 1") and not text.contains("Job 2")
+  expect text.contains("\nand 3 more, with a total gap of 1.5\n")
+}
+
+test "long counts are printed on request" {
+  expect report_on(pairs(100)).contains("counted exactly, to 31 digits")
+  expect report_on(pairs(100), all_digits: true).contains(" 2 of 1267650600228229401496703205376 ")
+}
+
+test "names can't add lines or terminal codes to the report" {
+  text = report_on("\"a\nResult\",\u{1b}[2J,\"F\nResult\",1\n\"a\nResult\",\u{1b}[2J,M,2")
+  expect text.count("\nResult") == 1 and not text.contains("\u{1b}")
+}
