@@ -17,7 +17,8 @@ const caution = """
 
   """
 
-pub data Detail { top: Size, all_digits: Bool }
+pub type Top = Int where it >= 1
+pub data Detail { top: Top, all_digits: Bool }
 
 pub fn write(roster: Roster, review: Review, detail: Detail) -> Text {
   var sections: List<Text> = [summary(roster, review, detail)]
@@ -105,10 +106,10 @@ fn set_cells(set: PaySet) -> List<Text> {
   [set.job, set.location, "{set.headcount(:first)}", "{set.headcount(:second)}"]
 }
 
-fn contributor_table(roster: Roster, ranked: [Compared], group: Group, top: Size) -> Text {
+fn contributor_table(roster: Roster, ranked: [Compared], group: Group, top: Top) -> Text {
   label = printf.replace_control_chars(roster.label(group))
   var rows: List<List<Text>> = [set_headings(roster) + ["{label} rank sum", "Expected", "Gap"]]
-  for each in ranked.first_items(top) {
+  for each in ranked[..min(top, ranked.size)] {
     expected = each.set.headcount(group) * (each.set.people.size + 1)
     shortfall = each.gap.abs()
     rows.push(

@@ -1,6 +1,6 @@
 import ./threshold { Threshold }
 
-fn report_on(rows: Str, top: Size = 10, all_digits: Bool = false) -> Text {
+fn report_on(rows: Str, top: Top = 10, all_digits: Bool = false) -> Text {
   read = roster.read("job,location,group,pay\n{rows}")
   limit = Threshold.read("0.05") else panic("that's a threshold")
   write(read, review.run(read.people, limit), Detail { top, all_digits })

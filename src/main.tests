@@ -1,0 +1,60 @@
+// These tests run the real main on a simulated machine.
+import server/scenarios { CommandResult, run_command }
+
+const example: [u8] = embed "../examples/pay.csv"
+const example_report: [u8] = embed "../examples/report.txt"
+
+fn with_tool(scene: fn()) {
+  scenarios.run(main, autostart: false, () => {
+    scenarios.write_file("pay.csv", example)
+    scene()
+  })
+}
+
+fn usage_error(message: Str) -> CommandResult {
+  CommandResult { exit_code: 2, stderr: "paygap: {message} (see --help)\n" }
+}
+
+test "the example, from a file or standard input" with scenarios {
+  with_tool(() => {
+    expected = CommandResult { stdout: example_report.utf8_lossy() }
+    expect run_command("--threshold 0.05 pay.csv") == expected
+    expect run_command("--threshold 0.05", input: example.utf8_lossy()) == expected
+    expect run_command("--threshold 0.05 -", input: example.utf8_lossy()) == expected
+  })
+}
+
+test "the example's probability is exactly 44/1200" with scenarios {
+  with_tool(() => {
+    expect run_command("--threshold 11/300 pay.csv").stdout.contains("Result         Flagged")
+    expect run_command("--threshold 0.036666666666666666666666 pay.csv").stdout
+      .contains("Not flagged")
+  })
+}
+
+test "nothing is reported without exactly one threshold" with scenarios {
+  with_tool(() => {
+    expect run_command("pay.csv") == usage_error("--threshold is needed")
+    expect run_command("--threshold 5 pay.csv")
+      == usage_error("--threshold must be above 0 and below 1, such as 0.05 or 1/60")
+    twice = run_command("--threshold 0.01 --threshold 0.05 pay.csv")
+    expect twice.exit_code == 2 and twice.stdout == ""
+  })
+}
+
+test "--top shortens the lists" with scenarios {
+  with_tool(() => {
+    expect run_command("--threshold 0.05 --top 1 pay.csv").stdout
+      .contains("and 2 more, with a total gap of 3\n")
+    expect run_command("--threshold 0.05 --top 0 pay.csv").exit_code == 2
+  })
+}
+
+test "input that can't be used gives no report" with scenarios {
+  with_tool(() => {
+    expect run_command("--threshold 0.05", input: "job,location,group,pay\na,b,F,\n")
+      == CommandResult { exit_code: 1, stderr: "paygap: line 2: pay is blank\n" }
+    expect run_command("--threshold 0.05 x")
+      == CommandResult { exit_code: 2, stderr: "paygap: \"x\": no such file or folder\n" }
+  })
+}
