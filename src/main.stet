@@ -2,9 +2,11 @@
 import cli
 import io
 import system
+import ./people { Person }
 import ./report
 import ./review
 import ./roster
+import ./sets
 import ./threshold { Threshold }
 
 // Runs an exact rank test on pay within each job and location. FILE, or standard input, is CSV with
@@ -30,6 +32,20 @@ fn stop(failure: Failure, message: Str) -> u8 {
   io.report(failure.exit_code, "paygap: {system.unquoted_line(message)}")
 }
 
+// Tallying a set with more pairs of people from different groups than this can take seconds, and
+// the time grows as the square of that number.
+const max_quick_pairs = 10_000
+
+fn warn_of_large_sets(people: [Person]) {
+  for set in sets.split(people) {
+    if set.headcount(:first) * set.headcount(:second) > max_quick_pairs and set.obstacle() is none {
+      Log.line(
+        "paygap: {set.job} in {set.location} has {set.people.size} people, so an exact count may take much time and memory"
+      )
+    }
+  }
+}
+
 fn main() -> u8 {
   options = cli.read<Options>("paygap", reject_repeats: true) catch e { return cli.report(e) }
   contents = io.reader_or_stdin(options.file?.path()).read_all() catch e {
@@ -38,6 +54,7 @@ fn main() -> u8 {
 
   staff = roster.read(contents) catch problem { return stop(:bad_data, problem.message()) }
 
+  warn_of_large_sets(staff.people)
   outcome = review.run(staff.people, options.threshold)
   text =
     report.write(staff, outcome, report.Detail { top: options.top, all_digits: options.all_digits })

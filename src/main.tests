@@ -58,3 +58,13 @@ test "input that can't be used gives no report" with scenarios {
       == CommandResult { exit_code: 2, stderr: "paygap: \"x\": no such file or folder\n" }
   })
 }
+
+test "a large set gets a warning, and is still counted exactly" with scenarios {
+  with_tool(() => {
+    rows = "Agent,Rio,F,1\n".repeat(101) + "Agent,Rio,M,1\n".repeat(100) + "Agent,Rio,M,2\n"
+    result = run_command("--threshold 0.05", input: "job,location,group,pay\n{rows}")
+    expect result.stderr
+      == "paygap: Agent in Rio has 202 people, so an exact count may take much time and memory\n"
+    expect result.exit_code == 0 and result.stdout.contains("Probability    1\n")
+  })
+}
