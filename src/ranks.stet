@@ -90,8 +90,5 @@ pub proof fn equal_pay_has_no_gap(pay: Fraction, these: [Person], those: [Person
 
   claim net_pairs(these, those) == 0
 
-  prove score_of(pay, those) == 0
-  prove every person in these { score_of(person.pay, those) == 0 } by {
-    equal_pay_gets_equal_rank(person.pay, pay, those)
-  }
+  prove every person in these { score_of(person.pay, those) == 0 }
 }

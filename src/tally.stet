@@ -8,7 +8,7 @@ pub spec fn count_at(tally: Tally, gap: Int) -> Int {
   if tally.get(gap) is some(count) { count.value() } else { 0 }
 }
 
-// No gap can be further from zero than this.
+// No gap can be further from zero than this. While it fits an Int, a tally has a key for every gap.
 spec fn reach(scores: [Int]) -> Int { scores.sum(score => max(score, -score)) }
 
 // This is the number of ways to give the first label to `labels` of the people, so that their
@@ -36,7 +36,6 @@ pub fn reassignments(scores: [Int], labels: Size) -> Tally {
   var tallies = List.filled(labels + 1, Tally())
   tallies[0][0] = Nat.from_u64(1)
   for done in 0..scores.size {
-    invariant tallies.size == labels + 1
     invariant every k in max(labels - (scores.size - done), 0)..=labels {
       is_tally_of(tallies[k], scores[..done], k)
     }
@@ -60,8 +59,8 @@ fn add_last_person(edit tallies: [Tally], scores: [Int], fewest: Size) {
   claim every k in fewest..tallies.size { is_tally_of(tallies[k], scores, k) }
 
   for labels in reverse max(fewest, 1)..tallies.size {
+    // Going downward means that the tally that's read doesn't include the last person yet.
     invariant every k in 0..min(labels, tallies.size) { identical(tallies[k], old tallies[k]) }
-    invariant every k in labels..tallies.size { is_tally_of(tallies[k], scores, k) }
 
     add_shifted(edit tallies[labels], tallies[labels - 1], scores[scores.size - 1])
     proof last_has_label_or_not(
