@@ -19,3 +19,16 @@
 5. Nobody is left out silently. Each row is in one set, each set is compared or listed as offering no
    comparison, and a row that can't be read stops the run.
 6. The report never names the wrong group as ranking lower, and never claims a cause.
+
+## Other rules
+- A blank cell in one of the four columns, or pay with a sign, a currency or a comma, refuses the
+  whole file. Pay of zero is accepted, and a row with nothing in any cell is skipped.
+- A file with no people, or with only one label, is refused.
+- Column names may be in any case and order. A job, location or label is shown as it's first spelled.
+- Sets that offer no comparison aren't in the counts of reassignments, since they'd multiply both by
+  the same number. If no set offers one, there's no probability and nothing is flagged.
+- The decimal probability has six significant digits and is rounded up. The flag never uses it.
+- The report shows nobody's pay, and no probability for a single set. A small set's rank sum can
+  still show who in it is paid more.
+- Sets with equal gaps, and those with no comparison, are listed by job and then location.
+- An option that's given twice is refused.
