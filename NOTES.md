@@ -31,4 +31,4 @@
 - The report shows nobody's pay, and no probability for a single set. A small set's rank sum can
   still show who in it is paid more.
 - Sets with equal gaps, and those with no comparison, are listed by job and then location.
-- An option that's given twice is refused.
+- Giving `--threshold` or `--top` twice is refused.
