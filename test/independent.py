@@ -6,9 +6,10 @@ import random
 import re
 import subprocess
 import sys
+from bisect import bisect_left, bisect_right
 from collections import Counter
 from fractions import Fraction
-from itertools import combinations
+from itertools import accumulate, combinations
 
 if hasattr(sys, "set_int_max_str_digits"):
     sys.set_int_max_str_digits(0)
@@ -53,8 +54,8 @@ def gaps(people):
     return gap(actual), [gap(chosen) for chosen in combinations(range(len(people)), len(actual))]
 
 
-def check_mixed_sets():
-    sets = random_sets(400)
+def combine_small_sets(sets):
+    """Returns the overall gap, and how many reassignments give each gap."""
     observed, counts = 0, {0: 1}
     for actual, possible in map(gaps, sets):
         observed += actual
@@ -63,8 +64,97 @@ def check_mixed_sets():
             for gap, count in counts.items():
                 extended[gap + added] += count * ways
         counts = extended
+    return observed, counts
+
+
+def combine_large_sets(sets):
+    """The same, for sets with too many reassignments to list. It goes up each set's pay levels,
+    and chooses how many people on each level are F. F gets 2 points for a win and 1 for a tie.
+    The counts are the digits of one huge number, where digit k counts the ways to get k points."""
+    digit_bytes = sum(map(len, sets)) // 8 + 1
+    observed, pairs, product = 0, 0, 1
+    for people in sets:
+        women, men = ([pay for label, pay in people if label == wanted] for wanted in "FM")
+        observed += sum((hers > his) - (hers < his) for hers in women for his in men)
+        pairs += len(women) * len(men)
+        by_headcounts = {(0, 0): 1}
+        for _, tied in sorted(Counter(women + men).items()):
+            extended = Counter()
+            for (women_below, men_below), digits in by_headcounts.items():
+                for f in range(tied + 1):
+                    m = tied - f
+                    if women_below + f <= len(women) and men_below + m <= len(men):
+                        shift = 8 * digit_bytes * f * (2 * men_below + m)
+                        ways = digits * math.comb(tied, f)
+                        extended[women_below + f, men_below + m] += ways << shift
+            by_headcounts = extended
+        product *= by_headcounts[len(women), len(men)]
+    packed = product.to_bytes(digit_bytes * (2 * pairs + 1), "little")
+    return observed, {
+        at // digit_bytes - pairs: int.from_bytes(packed[at : at + digit_bytes], "little")
+        for at in range(0, len(packed), digit_bytes)
+    }
+
+
+def exact_probability(small_sets, large_sets):
+    small_gap, small = combine_small_sets(small_sets)
+    large_gap, large = combine_large_sets(large_sets)
+    distance = abs(small_gap + large_gap)
+    ordered = sorted(small)
+    running = [0, *accumulate(small[gap] for gap in ordered)]
+    nearer = 0
+    for gap, count in large.items():
+        start, end = bisect_right(ordered, -distance - gap), bisect_left(ordered, distance - gap)
+        if start < end:
+            nearer += count * (running[end] - running[start])
+    return 1 - Fraction(nearer, running[-1] * sum(large.values()))
+
+
+def large_set(women, men, pay_levels, lead=0):
+    """Fewer pay levels make more ties, and each M is paid `lead` levels more than he drew."""
+    return [("F", rng.randrange(pay_levels)) for _ in range(women)] + [
+        ("M", rng.randrange(pay_levels) + lead) for _ in range(men)
+    ]
+
+
+def check_both_counts_here_agree():
+    sets = random_sets(30)
+    observed, counts = combine_large_sets(sets)
+    assert (observed, +Counter(counts)) == combine_small_sets(sets)
+
+
+def check_mixed_sets():
+    sets = random_sets(400)
+    observed, counts = combine_small_sets(sets)
     as_large = sum(count for gap, count in counts.items() if abs(gap) >= abs(observed))
     assert Fraction(*run(sets)) == Fraction(as_large, sum(counts.values()))
+
+
+def check_large_sets_among_small_ones():
+    repeated = large_set(35, 45, pay_levels=6)
+    untied = [(rng.choice("FM"), pay) for pay in range(70)]
+    nearly_all_tied = large_set(60, 87, pay_levels=1) + [("F", 1), ("M", 1), ("M", 2)]
+    cases = {
+        "a typical file": (
+            random_sets(300),
+            [large_set(72, 78, 40), large_set(30, 70, 12), large_set(29, 21, 200)],
+        ),
+        "far into the tail": (
+            random_sets(100),
+            [large_set(50, 60, 10, lead=6), large_set(40, 25, 8, lead=4)],
+        ),
+        "lopsided sets, whose two tails differ": (
+            random_sets(50),
+            [large_set(1, 149, 4), large_set(117, 3, 3), nearly_all_tied],
+        ),
+        "sets of the same shape": (random_sets(100), [repeated] * 3 + [untied]),
+        "large sets with no comparison": (
+            random_sets(100),
+            [large_set(150, 0, 30), large_set(60, 60, 1), large_set(25, 25, 2)],
+        ),
+    }
+    for name, (small, large) in cases.items():
+        assert Fraction(*run(small + large)) == exact_probability(small, large), name
 
 
 def check_many_pairs():
@@ -91,6 +181,8 @@ def check_a_multinational():
     assert abs(as_large / total - math.erfc((abs(observed) - 0.5) / math.sqrt(2 * variance))) < 1e-4
 
 
+check_both_counts_here_agree()
 check_mixed_sets()
+check_large_sets_among_small_ones()
 check_many_pairs()
 check_a_multinational()
