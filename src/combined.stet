@@ -6,12 +6,15 @@
 import big { Nat }
 import parallel
 import ./fraction { Fraction }
+import ./labelings
 import ./modular { Field, Residue }
 import ./polynomials { Power }
 import ./tally { Tally }
 
 // All that counting needs to know of a set: everyone's score, and how many have the first label.
 pub data Shape { scores: List<Int>, labels: Size } where labels <= scores.size
+
+pub spec fn Shape.gaps(self) -> [Int] { labelings.gaps(@scores, @labels) }
 
 // The tally of one shape, and how many sets have that shape.
 data Factor { tally: Tally, copies: Size }

@@ -47,6 +47,8 @@ pub fn run(people: [Person], take threshold: Threshold) -> Review {
 }
 
 fn shape_of(set: PaySet) -> Shape {
+  claim result.gaps() == set.possible_gaps()
+
   Shape {
     scores: set.people.map(person => ranks.score(person.pay, set.people)),
     labels: set.headcount(:first),

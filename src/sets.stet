@@ -1,4 +1,5 @@
 // Sorts people into sets with the same job and location. Nothing is ever compared across two sets.
+import ./labelings
 import ./people { Group, Person }
 import ./ranks
 
@@ -35,6 +36,15 @@ pub fn split(people: [Person]) -> List<PaySet> {
 
 pub fn PaySet.headcount(self, group: Group) -> Int {
   @people.count(person => person.group == group)
+}
+
+pub spec fn PaySet.scores(self) -> [Int] {
+  @people.map(person => ranks.score_of(person.pay, @people))
+}
+
+// The gap under each way to deal the set's own labels out again among its own people.
+pub spec fn PaySet.possible_gaps(self) -> [Int] {
+  labelings.gaps(@scores(), ranks.members(@people, :first).size)
 }
 
 // Returns none if the set can be compared.

@@ -1,11 +1,18 @@
 // Counts the reassignments of labels within one set, by the gap that each would produce.
 import big { Nat }
+import ./labelings
 
 // For each gap, this has the number of reassignments that produce it.
 pub type Tally = Map<Int, Nat>
 
 pub spec fn count_at(tally: Tally, gap: Int) -> Int {
   if tally.get(gap) is some(count) { count.value() } else { 0 }
+}
+
+// The tally says how often each gap is in the list, and leaves none of them out.
+pub spec fn counts(tally: Tally, gaps: [Int]) -> Bool {
+  (every gap, count in tally { count.value() == gaps.count_of(gap) })
+    and every gap in gaps { tally.has(gap) }
 }
 
 // No gap can be further from zero than this. While it fits an Int, a tally has a key for every gap.
@@ -31,6 +38,7 @@ pub fn reassignments(scores: [Int], labels: Size) -> Tally {
   require scores.sum(score => max(score, -score)) <= Int.max_value()
 
   claim is_tally_of(result, scores, labels)
+  claim counts(result, labelings.gaps(scores, labels))
 
   // tallies[k] covers the ways to give out k labels among the people so far.
   var tallies = List.filled(labels + 1, Tally())
@@ -46,7 +54,36 @@ pub fn reassignments(scores: [Int], labels: Size) -> Tally {
     if fewest > 0 { tallies[fewest - 1] = Tally() }
   }
 
+  proof counts_every_labeling(tallies[labels], scores, labels)
   tallies[labels]
+}
+
+proof fn ways_are_labelings(scores: [Int], labels: Int, gap: Int) {
+  claim ways(scores, labels, gap) == labelings.gaps(scores, labels).count_of(gap)
+
+  if scores.last() is some(last) {
+    labelings.count_by_last(scores, labels, gap)
+    ways_are_labelings(scores[..scores.size - 1], labels, gap)
+    ways_are_labelings(scores[..scores.size - 1], labels - 1, gap - last)
+  } else {
+    labelings.nobody_has_no_gap(labels)
+  }
+}
+
+proof fn counts_every_labeling(tally: Tally, scores: [Int], labels: Int) {
+  require reach(scores) <= Int.max_value(), is_tally_of(tally, scores, labels)
+
+  spec gaps = labelings.gaps(scores, labels)
+  claim counts(tally, gaps)
+
+  prove every gap, count in tally { count.value() == gaps.count_of(gap) } by {
+    ways_are_labelings(scores, labels, gap)
+  }
+
+  prove every gap in gaps { tally.has(gap) } by {
+    ways_are_labelings(scores, labels, gap)
+    count_of_positive(gaps, gap)
+  }
 }
 
 // Extends the tallies from `fewest` on to cover the last of these people too.
@@ -110,7 +147,34 @@ fn add_shifted(edit target: Tally, source: Tally, shift: Int) {
 
 // Returns the number of reassignments, whatever their gap.
 pub fn total(tally: Tally) -> Nat {
+  claim result.value() == total_of(tally)
+
   var sum = Nat.zero()
   for _, count in tally { sum = sum.add(count) }
   sum
+}
+
+pub spec fn total_of(tally: Tally) -> Int { tally.entry_list().sum(entry => entry.value.value()) }
+
+pub proof fn total_is_the_number_of_gaps(tally: Tally, gaps: [Int]) {
+  require counts(tally, gaps)
+
+  claim total_of(tally) == gaps.size
+
+  entries = tally.entry_list()
+  prove every gap in gaps {
+    entries.sum(entry => if entry.key == gap { 1 } else { 0 }) == 1
+  }
+
+  prove every entry in entries {
+    entry.value.value() == gaps.sum(gap => if entry.key == gap { 1 } else { 0 })
+  }
+
+  sum_by_rows_or_columns(
+    entries,
+    gaps,
+    (entry, gap) => if entry.key == gap { 1 } else { 0 },
+    entry => entry.value.value(),
+    _ => 1,
+  )
 }
