@@ -3,11 +3,14 @@
 // A set's tally is written as a polynomial, whose exponents are gaps and whose coefficients are
 // counts. Each set's labels move independently and the gaps add up, so the tally for all the sets
 // is the product of their polynomials.
+part proofs/combined
+
 import big { Nat }
 import parallel
 import ./fraction { Fraction }
 import ./labelings
 import ./modular { Field, Residue }
+import ./outcomes { all_sums, repeated, sums }
 import ./polynomials { Power }
 import ./tally { Tally }
 
@@ -17,16 +20,19 @@ pub data Shape { scores: List<Int>, labels: Size } where labels <= scores.size
 pub spec fn Shape.gaps(self) -> [Int] { labelings.gaps(@scores, @labels) }
 
 // The tally of one shape, and how many sets have that shape.
-data Factor { tally: Tally, copies: Size }
+type Factor { shape: ProofOnly<Shape>, tally: Tally, copies: Size }
+  claim tally.counts(@tally, @shape.gaps())
+
+// The overall gap under each way to reassign the labels of all the sets.
+pub spec fn overall_gaps(shapes: [Shape]) -> [Int] { all_sums(shapes.map(shape => shape.gaps())) }
 
 // Returns the number of reassignments whose gap is at least as far from zero as `observed_gap`,
 // over the number of all reassignments.
 pub fn probability(shapes: [Shape], observed_gap: Int) -> Fraction {
+  claim result.denominator.value() == overall_gaps(shapes).size
+
   factors = tally_shapes(shapes)
-  var total = Nat.from_u64(1)
-  for factor in factors {
-    total = total.mul(tally.total(factor.tally).pow(factor.copies))
-  }
+  total = count_all(factors)
 
   // There's one more prime than the count can need. So a wrong residue would almost surely rebuild
   // to far more than the total, rather than to a count that looks right.
@@ -39,15 +45,67 @@ pub fn probability(shapes: [Shape], observed_gap: Int) -> Fraction {
 
 // Small sets have few shapes between them, so each shape is tallied just once.
 fn tally_shapes(shapes: [Shape]) -> List<Factor> {
+  claim is_permutation(gaps_of_factors(result), overall_gaps(shapes))
+
   var copies = Map<Shape, Int>()
-  for shape in shapes {
-    copies.increment(Shape { scores: shape.scores.sorted(), labels: shape.labels })
+  for done, shape in shapes {
+    invariant every entry in copies.entry_list() { 0 <= entry.value <= done }
+    invariant is_permutation(gaps_of_entries(copies.entry_list()), overall_gaps(shapes[..done]))
+
+    sorted = Shape { scores: shape.scores.sorted(), labels: shape.labels }
+    spec before = copies
+    copies.increment(sorted)
+    proof {
+      labelings.order_of_people_is_ignored(sorted.scores, shape.scores, shape.labels)
+      one_more_copy(before, sorted, copies)
+      outcomes.sums_ignore_order(
+        gaps_of_entries(before.entry_list()),
+        sorted.gaps(),
+        overall_gaps(shapes[..done]),
+        shape.gaps(),
+      )
+      prove overall_gaps(shapes[..done + 1]) == sums(overall_gaps(shapes[..done]), shape.gaps())
+    }
   }
 
-  parallel.map(copies.entry_list(), entry => Factor {
-    tally: tally.reassignments(entry.key.scores, entry.key.labels),
-    copies: entry.value,
-  })
+  entries = copies.entry_list()
+  factors = parallel.map(entries, entry => Factor.new(entry.key, entry.value))
+  prove every at, factor in factors {
+    factor.shape == entries[at].key and factor.copies == entries[at].value
+  }
+
+  prove factors.map(factor => repeated(factor.shape.gaps(), factor.copies))
+    == entries.map(entry => repeated(entry.key.gaps(), entry.value))
+  factors
+}
+
+fn Factor.new(shape: Shape, copies: Size) -> Factor {
+  claim result.shape == shape, result.copies == copies
+
+  Factor {
+    shape: proof_only(shape),
+    tally: tally.reassignments(shape.scores, shape.labels),
+    copies,
+  }
+}
+
+fn count_all(factors: [Factor]) -> Nat {
+  claim result.value() == gaps_of_factors(factors).size
+
+  var total = Nat.from_u64(1)
+  for done, factor in factors {
+    invariant total.value() == gaps_of_factors(factors[..done]).size
+
+    total = total.mul(tally.total(factor.tally).pow(factor.copies))
+    proof {
+      tally.total_is_the_number_of_gaps(factor.tally, factor.shape.gaps())
+      outcomes.size_of_repeated(factor.shape.gaps(), factor.copies)
+      prove gaps_of_factors(factors[..done + 1])
+        == sums(gaps_of_factors(factors[..done]), repeated(factor.shape.gaps(), factor.copies))
+    }
+  }
+
+  total
 }
 
 fn Factor.lowest_gap(self) -> Int {

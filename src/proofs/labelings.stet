@@ -81,3 +81,51 @@ pub proof fn count_by_last(scores: [Int], labels: Int, gap: Int) {
   split_on_last(scores, labels)
   count_after_shift(gaps(others, labels - 1), scores[scores.size - 1], gap)
 }
+
+proof fn count_by_anyone(scores: [Int], at: Int, labels: Int, gap: Int) {
+  require 0 <= at < scores.size
+
+  spec rest = scores.without(at)
+  claim gaps(scores, labels).count_of(gap)
+    == gaps(rest, labels).count_of(gap) + gaps(rest, labels - 1).count_of(gap - scores[at])
+
+  (others, last) = (scores[..scores.size - 1], scores[scores.size - 1])
+  count_by_last(scores, labels, gap)
+  if at < others.size {
+    count_by_anyone(others, at, labels, gap)
+    count_by_anyone(others, at, labels - 1, gap - last)
+    count_by_last(rest, labels, gap)
+    count_by_last(rest, labels - 1, gap - scores[at])
+    prove rest[..rest.size - 1] == others.without(at)
+  }
+}
+
+proof fn count_ignores_order(a: [Int], b: [Int], labels: Int, gap: Int) {
+  require is_permutation(a, b)
+
+  claim gaps(a, labels).count_of(gap) == gaps(b, labels).count_of(gap)
+
+  if a.last() is some(last) {
+    prove b.has(last)
+    if b.find_where(score => score == last) is some(at) {
+      others = a[..a.size - 1]
+      prove is_permutation(others, b.without(at))
+      count_by_last(a, labels, gap)
+      count_by_anyone(b, at, labels, gap)
+      count_ignores_order(others, b.without(at), labels, gap)
+      count_ignores_order(others, b.without(at), labels - 1, gap - last)
+    }
+  }
+}
+
+pub proof fn order_of_people_is_ignored(a: [Int], b: [Int], labels: Int) {
+  require is_permutation(a, b)
+
+  claim is_permutation(gaps(a, labels), gaps(b, labels))
+
+  prove every gap in gaps(a, labels) + gaps(b, labels) {
+    gaps(a, labels).count_of(gap) == gaps(b, labels).count_of(gap)
+  } by {
+    count_ignores_order(a, b, labels, gap)
+  }
+}

@@ -1,0 +1,136 @@
+part of outcomes
+
+pub proof fn count_after_shift(a: [Int], shift: Int, x: Int) {
+  claim a.map(outcome => outcome + shift).count_of(x) == a.count_of(x - shift)
+}
+
+proof fn count_in_sums(a: [Int], b: [Int], x: Int) {
+  claim sums(a, b).count_of(x) == b.sum(y => a.count_of(x - y))
+
+  if b.last() is some(last) {
+    count_in_sums(a, b[..b.size - 1], x)
+    count_after_shift(a, last, x)
+  }
+}
+
+proof fn count_as_sum(a: [Int], y: Int, total: Int) {
+  claim a.count_of(total - y) == a.sum(x => if x + y == total { 1 } else { 0 })
+}
+
+pub proof fn zero_adds_nothing(a: [Int]) {
+  claim sums(a, [0]) == a
+  claim sums([0], a) == a
+}
+
+proof fn count_commutes(a: [Int], b: [Int], total: Int) {
+  claim sums(a, b).count_of(total) == sums(b, a).count_of(total)
+
+  count_in_sums(a, b, total)
+  count_in_sums(b, a, total)
+  prove every x in a {
+    b.count_of(total - x) == b.sum(y => if x + y == total { 1 } else { 0 })
+  } by {
+    count_as_sum(b, x, total)
+  }
+
+  prove every y in b {
+    a.count_of(total - y) == a.sum(x => if x + y == total { 1 } else { 0 })
+  } by {
+    count_as_sum(a, y, total)
+  }
+
+  sum_by_rows_or_columns(
+    a,
+    b,
+    (x, y) => if x + y == total { 1 } else { 0 },
+    x => b.count_of(total - x),
+    y => a.count_of(total - y),
+  )
+}
+
+pub proof fn sums_commute(a: [Int], b: [Int]) {
+  claim is_permutation(sums(a, b), sums(b, a))
+
+  prove every x in sums(a, b) + sums(b, a) { sums(a, b).count_of(x) == sums(b, a).count_of(x) } by {
+    count_commutes(a, b, x)
+  }
+}
+
+proof fn count_ignores_order(a: [Int], other: [Int], b: [Int], x: Int) {
+  require is_permutation(a, other)
+  claim sums(a, b).count_of(x) == sums(other, b).count_of(x)
+
+  count_in_sums(a, b, x)
+  count_in_sums(other, b, x)
+  prove every y in b { a.count_of(x - y) == other.count_of(x - y) } by {
+    permutation_count_of(a, other, x - y)
+  }
+}
+
+pub proof fn sums_ignore_order(a: [Int], b: [Int], c: [Int], d: [Int]) {
+  require is_permutation(a, c), is_permutation(b, d)
+  claim is_permutation(sums(a, b), sums(c, d))
+
+  prove every x in sums(a, b) + sums(c, d) { sums(a, b).count_of(x) == sums(c, d).count_of(x) } by {
+    count_ignores_order(a, c, b, x)
+    count_commutes(c, b, x)
+    count_ignores_order(b, d, c, x)
+    count_commutes(c, d, x)
+  }
+}
+
+proof fn sums_of_joined(a: [Int], b: [Int], c: [Int]) {
+  claim sums(a, b + c) == sums(a, b) + sums(a, c)
+
+  if c.size > 0 { sums_of_joined(a, b, c[..c.size - 1]) }
+}
+
+proof fn sums_of_shifted(a: [Int], b: [Int], shift: Int) {
+  claim sums(a, b.map(x => x + shift)) == sums(a, b).map(x => x + shift)
+
+  if b.size > 0 { sums_of_shifted(a, b[..b.size - 1], shift) }
+}
+
+pub proof fn sums_associate(a: [Int], b: [Int], c: [Int]) {
+  claim sums(sums(a, b), c) == sums(a, sums(b, c))
+
+  if c.last() is some(last) {
+    sums_associate(a, b, c[..c.size - 1])
+    sums_of_joined(a, sums(b, c[..c.size - 1]), b.map(x => x + last))
+    sums_of_shifted(a, b, last)
+  }
+}
+
+pub proof fn last_two_swap(a: [Int], b: [Int], c: [Int]) {
+  claim is_permutation(sums(sums(a, b), c), sums(sums(a, c), b))
+
+  sums_associate(a, b, c)
+  sums_associate(a, c, b)
+  sums_commute(b, c)
+  sums_ignore_order(a, sums(b, c), a, sums(c, b))
+}
+
+pub proof fn added_to_one_choice(choices: [List<Int>], at: Int, added: [Int]) {
+  require 0 <= at < choices.size
+
+  claim is_permutation(
+    all_sums(choices.with_item_at(at, sums(choices[at], added))),
+    sums(all_sums(choices), added),
+  )
+
+  (others, last) = (choices[..choices.size - 1], choices[choices.size - 1])
+  changed = choices.with_item_at(at, sums(choices[at], added))
+  if at == others.size {
+    prove changed[..others.size] == others
+    sums_associate(all_sums(others), last, added)
+  } else {
+    added_to_one_choice(others, at, added)
+    prove changed[..others.size] == others.with_item_at(at, sums(others[at], added))
+    sums_ignore_order(all_sums(changed[..others.size]), last, sums(all_sums(others), added), last)
+    last_two_swap(all_sums(others), added, last)
+  }
+}
+
+pub proof fn size_of_repeated(choice: [Int], times: Int) {
+  claim repeated(choice, times).size == big.power(choice.size, times)
+}
