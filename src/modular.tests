@@ -37,3 +37,13 @@ test "a number is rebuilt from its residues" (limbs: List<u64>) {
   enough = fields(number.bit_length())
   expect rebuild(enough, enough.map(field => field.of_nat(number))) == number
 }
+
+// The proofs only cover runs in which `reciprocal` passes its own check.
+test "every field that 200,000 people need has reciprocals" {
+  for field in fields(200_000) {
+    for number in [2, 5, field.prime - 1] {
+      inverse = field.remainder(field.reciprocal(field.of(number)))
+      expect i128(inverse) * i128(number) % i128(field.prime) == 1
+    }
+  }
+}

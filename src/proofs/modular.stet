@@ -1,0 +1,314 @@
+part of modular
+
+// One of the numbers that the residue stands for. Modulo the prime, `multiple` is -1 / 2^32.
+pub spec fn Field.number_of(self, residue: Residue) -> Int {
+  opaque
+
+  multiple = Int(@prime) / (1 << root_bits)
+  residue * multiple * multiple
+}
+
+pub proof fn stands_for_its_number(field: Field, residue: Residue) {
+  require residue < field.prime
+
+  claim field.stands_for(residue, field.number_of(residue))
+
+  multiple = Int(field.prime) / (1 << root_bits)
+  prove field.prime == multiple * (1 << root_bits) + 1
+  unfold field.number_of(residue)
+  big.congruent_by_multiple(
+    residue,
+    field.number_of(residue) * word(),
+    residue * (2 - field.prime),
+    field.prime,
+  )
+}
+
+pub proof fn zero_is_zero(field: Field) { claim field.stands_for(0, 0) }
+
+proof fn congruent_sums(x: Int, y: Int, u: Int, v: Int, m: Int) {
+  require is_congruent(x, y, m), is_congruent(u, v, m)
+
+  claim is_congruent(x + u, y + v, m), is_congruent(x - u, y - v, m)
+
+  big.difference_is_multiple(x, y, m)
+  big.difference_is_multiple(u, v, m)
+  big.congruent_by_multiple(x + u, y + v, (x - y) / m + (u - v) / m, m)
+  big.congruent_by_multiple(x - u, y - v, (x - y) / m - (u - v) / m, m)
+}
+
+proof fn congruent_in_turn(x: Int, y: Int, z: Int, m: Int) {
+  require is_congruent(x, y, m)
+
+  claim is_congruent(x, z, m) == is_congruent(y, z, m)
+
+  if is_congruent(x, z, m) { congruent_sums(x, z, x, y, m) }
+  if is_congruent(y, z, m) { congruent_sums(y, z, x, y, m) }
+}
+
+proof fn word_cancels(field: Field, x: Int, y: Int) {
+  claim is_congruent(x * word(), y * word(), field.prime) == is_congruent(x, y, field.prime)
+
+  prove big.place_value(2) == word() by { unfold big.place_value(2) 3 }
+
+  if is_congruent(x, y, field.prime) { big.congruent_products(x, y, word(), word(), field.prime) }
+  if is_congruent(x * word(), y * word(), field.prime) { big.cancel_radix(x, y, 1, field.prime) }
+}
+
+pub proof fn stands_for_congruent(field: Field, residue: Residue, x: Int, y: Int) {
+  require field.stands_for(residue, x)
+
+  claim field.stands_for(residue, y) == is_congruent(x, y, field.prime)
+
+  congruent_in_turn(residue, x * word(), y * word(), field.prime)
+  word_cancels(field, x, y)
+}
+
+pub proof fn adds(field: Field, a: Residue, b: Residue, x: Int, y: Int) {
+  require field.stands_for(a, x), field.stands_for(b, y)
+
+  claim field.stands_for(field.add(a, b), x + y)
+
+  congruent_sums(a, x * word(), b, y * word(), field.prime)
+  big.congruent_by_multiple(
+    field.add(a, b),
+    a + b,
+    if a + b < field.prime { 0 } else { -1 },
+    field.prime,
+  )
+  congruent_in_turn(field.add(a, b), a + b, (x + y) * word(), field.prime)
+}
+
+pub proof fn subtracts(field: Field, a: Residue, b: Residue, x: Int, y: Int) {
+  require field.stands_for(a, x), field.stands_for(b, y)
+
+  claim field.stands_for(field.sub(a, b), x - y)
+
+  congruent_sums(a, x * word(), b, y * word(), field.prime)
+  big.congruent_by_multiple(field.sub(a, b), a - b, if a < b { 1 } else { 0 }, field.prime)
+  congruent_in_turn(field.sub(a, b), a - b, (x - y) * word(), field.prime)
+}
+
+proof fn low_words_match(field: Field, low: u64) {
+  claim low *% field.inverse *% field.prime == low
+
+  multiple = Int(field.prime) / (1 << root_bits)
+  prove field.prime == multiple * (1 << root_bits) + 1
+  prove field.inverse == word() + 2 - field.prime
+  prove field.inverse * field.prime == 1 + (field.prime - multiple * multiple) * word()
+  factor = low *% field.inverse
+  high = low * field.inverse / word()
+  prove factor == low * field.inverse - high * word()
+  division_is_unique(
+    factor * field.prime,
+    word(),
+    low * (field.prime - multiple * multiple) - high * field.prime,
+    low,
+  )
+}
+
+// Montgomery's reduction takes away a multiple of the prime that has the product's low word.
+proof fn reduces(field: Field, a: u64, b: Residue) {
+  require b < field.prime
+
+  claim field.mul(a, b) < field.prime, is_congruent(field.mul(a, b) * word(), a * b, field.prime)
+
+  factor = a *% b *% field.inverse
+  (high, taken) = (a.mul_high(b), factor.mul_high(field.prime))
+  low_words_match(field, a *% b)
+  product_has_two_words(a, b)
+  product_has_two_words(factor, field.prime)
+  big.congruent_by_multiple(
+    field.mul(a, b) * word(),
+    a * b,
+    (if high < taken { word() } else { 0 }) - factor,
+    field.prime,
+  )
+}
+
+proof fn product_has_two_words(a: u64, b: u64) {
+  claim a * b == a.mul_high(b) * word() + (a *% b)
+  claim a.mul_high(b) < max(b, 1)
+
+  big.word_product_splits(a, b)
+}
+
+proof fn reduces_to(field: Field, a: u64, b: Residue, x: Int) {
+  require b < field.prime, is_congruent(a * b, x * word(), field.prime)
+
+  claim field.mul(a, b) < field.prime, is_congruent(field.mul(a, b), x, field.prime)
+
+  reduces(field, a, b)
+  congruent_in_turn(field.mul(a, b) * word(), a * b, x * word(), field.prime)
+  word_cancels(field, field.mul(a, b), x)
+}
+
+pub proof fn multiplies(field: Field, a: Residue, b: Residue, x: Int, y: Int) {
+  require field.stands_for(a, x), field.stands_for(b, y)
+
+  claim field.stands_for(field.mul(a, b), x * y)
+
+  big.congruent_products(a, x * word(), b, y * word(), field.prime)
+  reduces_to(field, a, b, x * y * word())
+}
+
+pub proof fn divides(
+  field: Field,
+  a: Residue,
+  divisor: Residue,
+  reciprocal: Residue,
+  x: Int,
+  quotient: Int,
+) {
+  require field.stands_for(a, x * quotient), field.stands_for(divisor, x)
+  require field.are_reciprocals(divisor, reciprocal)
+
+  claim field.stands_for(field.mul(a, reciprocal), quotient)
+
+  y = field.number_of(reciprocal)
+  stands_for_its_number(field, reciprocal)
+  multiplies(field, divisor, reciprocal, x, y)
+  stands_for_congruent(field, field.mul(divisor, reciprocal), x * y, 1)
+  big.congruent_products(x * y, 1, quotient, quotient, field.prime)
+  multiplies(field, a, reciprocal, x * quotient, y)
+  stands_for_congruent(field, field.mul(a, reciprocal), x * quotient * y, quotient)
+}
+
+proof fn enters(field: Field, number: u64) {
+  claim field.stands_for(field.mul(number, field.radix), number)
+
+  big.congruent_products(number, number, field.radix, word() * word(), field.prime)
+  reduces_to(field, number, field.radix, number * word())
+}
+
+proof fn leaves(field: Field, residue: Residue, x: Int) {
+  require field.stands_for(residue, x), x >= 0
+
+  claim field.remainder(residue) == x % field.prime
+
+  reduces_to(field, residue, 1, x)
+  big.same_remainder(field.remainder(residue), x, field.prime)
+}
+
+proof fn one_more_limb(field: Field, higher: Residue, lowest: Residue, limbs: [u64]) {
+  require limbs.size > 0
+  require field.stands_for(higher, big.limbs_value(limbs[1..])), field.stands_for(lowest, limbs[0])
+
+  claim field.stands_for(field.add(field.mul(higher, field.radix), lowest), big.limbs_value(limbs))
+
+  multiplies(field, higher, field.radix, big.limbs_value(limbs[1..]), word())
+  adds(
+    field,
+    field.mul(higher, field.radix),
+    lowest,
+    big.limbs_value(limbs[1..]) * word(),
+    limbs[0],
+  )
+}
+
+proof fn square_and_multiply(field: Field, base: Residue, power: Residue, exponent: Int) {
+  spec x = field.number_of(base)
+
+  require base < field.prime, exponent >= 0, field.stands_for(power, x.power(exponent))
+
+  claim field.stands_for(field.mul(power, power), x.power(2 * exponent))
+  claim field.stands_for(field.mul(field.mul(power, power), base), x.power(2 * exponent + 1))
+
+  stands_for_its_number(field, base)
+  power_of_sum(x, exponent, exponent)
+  multiplies(field, power, power, x.power(exponent), x.power(exponent))
+  multiplies(field, field.mul(power, power), base, x.power(2 * exponent), x)
+}
+
+pub proof fn congruent_powers(x: Int, y: Int, exponent: Int, m: Int) {
+  require is_congruent(x, y, m)
+
+  claim is_congruent(x.power(exponent), y.power(exponent), m)
+
+  if exponent > 0 {
+    congruent_powers(x, y, exponent - 1, m)
+    big.congruent_products(x, y, x.power(exponent - 1), y.power(exponent - 1), m)
+  }
+}
+
+proof fn power_of_three(field: Field, power: Residue, exponent: Int) {
+  spec three = field.number_of(field.of(3))
+
+  require field.stands_for(power, three.power(exponent))
+
+  claim field.stands_for(power, Int(3).power(exponent))
+
+  stands_for_its_number(field, field.of(3))
+  stands_for_congruent(field, field.of(3), three, 3)
+  congruent_powers(three, 3, exponent, field.prime)
+  stands_for_congruent(field, power, three.power(exponent), Int(3).power(exponent))
+}
+
+proof fn test_finds_roots(field: Field, power: Residue) {
+  require field.stands_for(power, field.number_of(field.of(3)).power(field.prime / 2))
+
+  claim if power == field.sub(0, field.of(1)) { field.has_roots() }
+
+  power_of_three(field, power, field.prime / 2)
+  zero_is_zero(field)
+  subtracts(field, 0, field.of(1), 0, 1)
+  stands_for_congruent(field, power, Int(3).power(field.prime / 2), -1)
+}
+
+pub proof fn root_squared(field: Field, bits: Int) {
+  require 2 <= bits <= root_bits
+
+  claim field.root_number(bits) * field.root_number(bits) == field.root_number(bits - 1)
+
+  prove field.prime >> (bits - 1) == 2 * (field.prime >> bits) by { cases bits }
+
+  power_of_sum(3, field.prime >> bits, field.prime >> bits)
+}
+
+proof fn one_more_prime(
+  field: Field,
+  wanted: Int,
+  modulus: Int,
+  shortfall: Residue,
+  divisor: Residue,
+  reciprocal: Residue,
+) {
+  require wanted >= 0, modulus > 0, field.stands_for(shortfall, wanted - wanted % modulus)
+  require field.stands_for(divisor, modulus), field.are_reciprocals(divisor, reciprocal)
+
+  spec steps = field.remainder(field.mul(shortfall, reciprocal))
+  claim wanted % modulus + modulus * steps == wanted % (modulus * field.prime)
+
+  divides(field, shortfall, divisor, reciprocal, modulus, wanted / modulus)
+  leaves(field, field.mul(shortfall, reciprocal), wanted / modulus)
+  remainder_by_product(wanted, modulus, field.prime)
+}
+
+pub proof fn remainder_by_product(n: Int, a: Int, b: Int) {
+  require n >= 0, a > 0, b > 0
+
+  claim n % (a * b) == n % a + a * (n / a % b), n / (a * b) == n / a / b
+
+  mul_monotonic(n / a % b, b - 1, a)
+  division_is_unique(n, a * b, n / a / b, n % a + a * (n / a % b))
+}
+
+pub proof fn primes_have_room(all_fields: [Field], bits: Int) {
+  require bits <= all_fields.size * prime_bits
+
+  claim big.power(2, bits) <= product_of_primes(all_fields)
+
+  if bits > 0 {
+    others = all_fields[..all_fields.size - 1]
+    primes_have_room(others, others.size * prime_bits)
+    big.power_of_two_is_shift(prime_bits)
+    big.exponents_add(2, others.size * prime_bits, prime_bits)
+    big.power_of_two_is_monotonic(bits, all_fields.size * prime_bits)
+    product_grows(
+      big.power(2, others.size * prime_bits),
+      big.power(2, prime_bits),
+      product_of_primes(others),
+      all_fields[others.size].prime,
+    )
+  }
+}
