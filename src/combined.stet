@@ -10,8 +10,8 @@ import parallel
 import ./fraction { Fraction }
 import ./labelings
 import ./modular { Field, Residue }
-import ./outcomes { all_sums, repeated, sums }
-import ./polynomials { Power }
+import ./outcomes { Outcomes, all_sums, repeated, sums }
+import ./polynomials { Polynomial, Power }
 import ./tally { Tally }
 
 // All that counting needs to know of a set: everyone's score, and how many have the first label.
@@ -126,6 +126,8 @@ fn common_step(factors: [Factor]) -> Int {
 
 // Coefficient k counts the gap that's k steps above the lowest.
 fn Factor.power(self, field: Field, step: Int) -> Power {
+  require step > 0
+
   lowest = @lowest_gap()
   var base = List<Residue>()
   for gap, count in @tally {
@@ -134,14 +136,19 @@ fn Factor.power(self, field: Field, step: Int) -> Power {
     base[at] = field.of_nat(count)
   }
 
-  Power { base, exponent: @copies }
+  terms: ProofOnly<Outcomes> =
+    proof_only(Outcomes { list: @shape.gaps().map(gap => (gap - lowest) / step) })
+  Power { base: Polynomial { coefficients: base, terms }, exponent: @copies }
 }
 
 fn count_as_large(field: Field, factors: [Factor], observed_gap: Int) -> Residue {
+  proved require field.has_roots()
+
   step = common_step(factors)
   lowest = factors.sum(factor => factor.lowest_gap() * factor.copies)
+  product = polynomials.expand(field, factors.map(factor => factor.power(field, step)))
   var sum: Residue = 0
-  for at, count in polynomials.expand(field, factors.map(factor => factor.power(field, step))) {
+  for at, count in product.coefficients {
     if (lowest + at * step).abs() >= observed_gap.abs() { sum = field.add(sum, count) }
   }
 

@@ -35,6 +35,10 @@ pub spec fn Field.stands_for(self, residue: Residue, number: Int) -> Bool {
 pub spec fn Field.has_roots(self) -> Bool { is_congruent(Int(3).power(@prime / 2), -1, @prime) }
 
 pub spec fn Field.are_reciprocals(self, a: Residue, b: Residue) -> Bool {
+  opaque
+
+  claim if result { b < @prime }
+
   b < @prime and @stands_for(@mul(a, b), 1)
 }
 

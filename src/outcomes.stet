@@ -4,7 +4,7 @@ part proofs/outcomes
 
 import big
 
-// This lets a claim speak of every list, even one that's too long for a machine.
+// This lets code carry such a list for its proofs, as a ProofOnly value.
 pub spec data Outcomes { list: List<Int> }
 
 // The outcomes of two independent choices whose numbers add up: one sum for each pair.

@@ -11,10 +11,18 @@ fn long_multiply(a: [i128], b: [i128], prime: i128) -> List<i128> {
   product
 }
 
+// Only proofs read a polynomial's terms, so these tests leave them out.
+fn polynomial(field: Field, numbers: [u64]) -> Polynomial {
+  Polynomial {
+    coefficients: numbers.map(n => field.of(n)),
+    terms: proof_only(Outcomes { list: [] }),
+  }
+}
+
 test "a power of 1 + x has the binomial coefficients" {
   field = modular.fields(0)[0]
-  product = expand(field, [Power { base: [field.of(1), field.of(1)], exponent: 5 }])
-  expect product.map(residue => field.remainder(residue)) == [1, 5, 10, 10, 5, 1]
+  product = expand(field, [Power { base: polynomial(field, [1, 1]), exponent: 5 }])
+  expect product.coefficients.map(residue => field.remainder(residue)) == [1, 5, 10, 10, 5, 1]
 }
 
 test "matches long multiplication" (drawn: Drawn) {
@@ -27,6 +35,7 @@ test "matches long multiplication" (drawn: Drawn) {
     }
   }
 
-  powers = drawn.map(((base, exponent)) => Power { base: base.map(n => field.of(n)), exponent })
-  expect expand(field, powers).map(residue => i128(field.remainder(residue))) == expected
+  powers = drawn.map(((base, exponent)) => Power { base: polynomial(field, base), exponent })
+  expect expand(field, powers).coefficients.map(residue => i128(field.remainder(residue)))
+    == expected
 }

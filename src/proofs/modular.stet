@@ -26,7 +26,7 @@ pub proof fn stands_for_its_number(field: Field, residue: Residue) {
 
 pub proof fn zero_is_zero(field: Field) { claim field.stands_for(0, 0) }
 
-proof fn congruent_sums(x: Int, y: Int, u: Int, v: Int, m: Int) {
+pub proof fn congruent_sums(x: Int, y: Int, u: Int, v: Int, m: Int) {
   require is_congruent(x, y, m), is_congruent(u, v, m)
 
   claim is_congruent(x + u, y + v, m), is_congruent(x - u, y - v, m)
@@ -167,11 +167,8 @@ pub proof fn divides(
 
   y = field.number_of(reciprocal)
   stands_for_its_number(field, reciprocal)
-  multiplies(field, divisor, reciprocal, x, y)
-  stands_for_congruent(field, field.mul(divisor, reciprocal), x * y, 1)
-  big.congruent_products(x * y, 1, quotient, quotient, field.prime)
   multiplies(field, a, reciprocal, x * quotient, y)
-  stands_for_congruent(field, field.mul(a, reciprocal), x * quotient * y, quotient)
+  reciprocal_cancels(field, field.mul(a, reciprocal), divisor, reciprocal, x, quotient)
 }
 
 proof fn enters(field: Field, number: u64) {
@@ -311,4 +308,66 @@ pub proof fn primes_have_room(all_fields: [Field], bits: Int) {
       all_fields[others.size].prime,
     )
   }
+}
+
+pub proof fn reciprocals_multiply(
+  field: Field,
+  a: Residue,
+  over_a: Residue,
+  b: Residue,
+  over_b: Residue,
+) {
+  require a < field.prime, field.are_reciprocals(a, over_a)
+  require b < field.prime, field.are_reciprocals(b, over_b)
+
+  claim field.are_reciprocals(field.mul(a, b), field.mul(over_a, over_b))
+
+  (x, over_x) = (field.number_of(a), field.number_of(over_a))
+  (y, over_y) = (field.number_of(b), field.number_of(over_b))
+  product_is_one(field, a, over_a)
+  product_is_one(field, b, over_b)
+  multiplies(field, a, b, x, y)
+  multiplies(field, over_a, over_b, over_x, over_y)
+  multiplies(field, field.mul(a, b), field.mul(over_a, over_b), x * y, over_x * over_y)
+  big.congruent_products(x * over_x, 1, y * over_y, 1, field.prime)
+  stands_for_congruent(
+    field,
+    field.mul(field.mul(a, b), field.mul(over_a, over_b)),
+    x * y * (over_x * over_y),
+    1,
+  )
+}
+
+pub proof fn product_is_one(field: Field, a: Residue, b: Residue) {
+  require a < field.prime, field.are_reciprocals(a, b)
+
+  claim field.stands_for(a, field.number_of(a)), field.stands_for(b, field.number_of(b))
+  claim is_congruent(field.number_of(a) * field.number_of(b), 1, field.prime)
+
+  stands_for_its_number(field, a)
+  stands_for_its_number(field, b)
+  multiplies(field, a, b, field.number_of(a), field.number_of(b))
+  stands_for_congruent(field, field.mul(a, b), field.number_of(a) * field.number_of(b), 1)
+}
+
+pub proof fn reciprocal_cancels(
+  field: Field,
+  a: Residue,
+  divisor: Residue,
+  reciprocal: Residue,
+  x: Int,
+  number: Int,
+) {
+  spec y = field.number_of(reciprocal)
+
+  require field.stands_for(divisor, x), field.are_reciprocals(divisor, reciprocal)
+  require field.stands_for(a, x * y * number)
+
+  claim field.stands_for(a, number)
+
+  stands_for_its_number(field, reciprocal)
+  multiplies(field, divisor, reciprocal, x, y)
+  stands_for_congruent(field, field.mul(divisor, reciprocal), x * y, 1)
+  big.congruent_products(x * y, 1, number, number, field.prime)
+  stands_for_congruent(field, a, x * y * number, number)
 }

@@ -134,3 +134,11 @@ pub proof fn added_to_one_choice(choices: [List<Int>], at: Int, added: [Int]) {
 pub proof fn size_of_repeated(choice: [Int], times: Int) {
   claim repeated(choice, times).size == big.power(choice.size, times)
 }
+
+pub proof fn bounds_add_up(a: [Int], b: [Int], a_end: Int, b_end: Int) {
+  require every x in a { 0 <= x < a_end }, every x in b { 0 <= x < b_end }
+
+  claim every x in sums(a, b) { 0 <= x < a_end + b_end - 1 }
+
+  if b.size > 0 { bounds_add_up(a, b[..b.size - 1], a_end, b_end) }
+}
