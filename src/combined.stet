@@ -109,35 +109,97 @@ fn count_all(factors: [Factor]) -> Nat {
 }
 
 fn Factor.lowest_gap(self) -> Int {
+  claim result == @lowest(), @tally.has(result), every gap, _ in @tally { result <= gap }
+
   @tally.keys().min() else panic("labels can be given out somehow")
 }
 
 // Returns the largest step that leads from each factor's lowest gap to all its others. That's 2 if
 // there are no ties, which halves the size of the polynomials.
 fn common_step(factors: [Factor]) -> Int {
+  claim result > 0, every factor in factors { factor.moves_by(result) }
+
   var step = 0
-  for factor in factors {
+  for done, factor in factors {
+    invariant step >= 0
+    invariant every divisor: Int {
+      if divides(divisor, step) {
+        every earlier in factors[..done] { earlier.moves_by(divisor) }
+      }
+    }
+
     lowest = factor.lowest_gap()
-    for gap, _ in factor.tally { step = step.gcd(gap - lowest) }
+    spec before = step
+    for gap, _ in factor.tally {
+      invariant step >= 0,
+        every divisor: Int {
+          if divides(divisor, step) { divides(divisor, before) }
+        }
+
+      invariant every divisor: Int {
+        if divides(divisor, step) {
+          every seen, _ in factor.tally { _rest.has(seen) or divides(divisor, seen - lowest) }
+        }
+      }
+
+      step = common_divisor(step, gap - lowest)
+    }
   }
+
+  prove divides(max(step, 1), step)
 
   if step == 0 { 1 } else { step }  // Any step will do if no factor has two gaps.
 }
 
+fn common_divisor(a: Int, b: Int) -> Int {
+  claim result >= 0
+  claim every divisor: Int {
+    if divides(divisor, result) { divides(divisor, a) and divides(divisor, b) }
+  } by {
+    divides_in_turn(divisor, result, a)
+    divides_in_turn(divisor, result, b)
+  }
+
+  a.gcd(b)
+}
+
 // Coefficient k counts the gap that's k steps above the lowest.
 fn Factor.power(self, field: Field, step: Int) -> Power {
-  require step > 0
+  proved require step > 0, @moves_by(step)
+  claim result.base.counts_terms(field), @is_written_as(result, step)
 
   lowest = @lowest_gap()
   var base = List<Residue>()
+  proof modular.zero_is_zero(field)
   for gap, count in @tally {
+    invariant every seen, _ in @tally {
+      _rest.has(seen) or steps_up(seen, lowest, step) < base.size
+    }
+
+    invariant every k in 0..base.size {
+      seen = gap_at(k, lowest, step)
+      field.stands_for(base[k], if _rest.has(seen) { 0 } else { tally.count_at(@tally, seen) })
+    }
+
     at = (gap - lowest) / step
+    prove at == steps_up(gap, lowest, step)
     base.grow_to(at + 1, 0)
     base[at] = field.of_nat(count)
   }
 
+  proof {
+    prove every gap in @shape.gaps() { gap >= lowest and divides(step, gap - lowest) }
+    prove every k in 0..base.size {
+      tally.count_at(@tally, gap_at(k, lowest, step))
+        == @shape.gaps().map(gap => steps_up(gap, lowest, step)).count_of(k)
+    } by {
+      count_by_steps(@shape.gaps(), lowest, step, k)
+      count_of_positive(@shape.gaps(), gap_at(k, lowest, step))
+    }
+  }
+
   terms: ProofOnly<Outcomes> =
-    proof_only(Outcomes { list: @shape.gaps().map(gap => (gap - lowest) / step) })
+    proof_only(Outcomes { list: @shape.gaps().map(gap => steps_up(gap, lowest, step)) })
   Power { base: Polynomial { coefficients: base, terms }, exponent: @copies }
 }
 

@@ -21,13 +21,19 @@ pub spec fn Polynomial.counts_terms(self, field: Field) -> Bool {
     }
 }
 
+pub spec fn terms_of_product(powers: [Power]) -> [Int] {
+  all_sums(powers.map(power => repeated(power.base.terms.list, power.exponent)))
+}
+
 // Block k of each round of a transform uses roots[k], so one table serves every size.
 type Transform { field: Field, roots: List<Residue>, inverse_roots: List<Residue> }
   claim @field.has_roots(), is_root_table(@field, @roots, @inverse_roots)
 
 // Returns the product of the powers.
 pub fn expand(field: Field, powers: [Power]) -> Polynomial {
-  proved require field.has_roots()
+  proved require field.has_roots(), every power in powers { power.base.counts_terms(field) }
+  claim result.counts_terms(field)
+  claim is_permutation(result.terms.list, terms_of_product(powers))
 
   transform = Transform.new(
     field,
@@ -37,9 +43,16 @@ pub fn expand(field: Field, powers: [Power]) -> Polynomial {
   // All the bases are raised together, a bit of their exponents at a time. So only the last few
   // multiplications are large, however many bases there are.
   var product = one(field)
-  for bit in reverse 0..bits_for((powers.map(power => power.exponent).max() else 0) + 1) {
+  bits = bits_for((powers.map(power => power.exponent).max() else 0) + 1)
+  proof nothing_is_raised_yet(powers, bits)
+  for bit in reverse 0..bits {
+    invariant product.counts_terms(field),
+      is_permutation(product.terms.list, raised_down_to(powers, bit))
+
     bases = powers.filter(power => (power.exponent >> bit) & 1 == 1).map(power => power.base)
-    product = transform.multiply(product, transform.multiply_all(bases), squares_first: true)
+    multiplier = transform.multiply_all(bases)
+    proof one_more_bit(powers, bit, product.terms.list, multiplier.terms.list)
+    product = transform.multiply(product, multiplier, squares_first: true)
   }
 
   product
@@ -82,6 +95,10 @@ fn Transform.new(field: Field, max_size: Int) -> Transform {
 }
 
 fn Transform.multiply_all(self, factors: [Polynomial]) -> Polynomial {
+  proved require every factor in factors { factor.counts_terms(@field) }
+  claim result.counts_terms(@field), result.terms.list == terms_of_all(factors)
+
+  proof halves_multiply(factors, factors.size / 2)
   if factors.is_empty() { return one(@field) }
   if factors.size == 1 { return factors[0] }
   half = factors.size / 2
@@ -97,15 +114,15 @@ fn Transform.multiply(
 ) -> Polynomial {
   spec first = if squares_first { sums(a.terms.list, a.terms.list) } else { a.terms.list }
   spec terms = sums(first, b.terms.list)
-  spec is_sound = a.counts_terms(@field) and b.counts_terms(@field)
+  proved require a.counts_terms(@field) and b.counts_terms(@field)
   claim result.terms.list == terms
-  claim if is_sound { result.counts_terms(@field) }
+  claim result.counts_terms(@field)
 
   size = (a.coefficients.size - 1) * (if squares_first { 2 } else { 1 }) + b.coefficients.size
   points = power_of_two_from(size)
   var values = @evaluate(a, points)
   others = @evaluate(b, points)
-  proof if is_sound {
+  proof {
     outcomes.bounds_add_up(a.terms.list, a.terms.list, a.coefficients.size, a.coefficients.size)
     outcomes.bounds_add_up(first, b.terms.list, size + 1 - b.coefficients.size, b.coefficients.size)
   }
@@ -113,24 +130,20 @@ fn Transform.multiply(
   // This cancels the factor that `interpolate` leaves in.
   scale = @field.reciprocal(@field.of(u64(points)))
   for at, edit value in values {
-    invariant if is_sound {
-      holds(@field, values, 0, at, terms, 1, @field.number_of(scale))
-    }
+    invariant holds(@field, values, 0, at, terms, 1, @field.number_of(scale))
 
-    invariant if is_sound { holds(@field, values, at, points, a.terms.list, 1, 1) }
+    invariant holds(@field, values, at, points, a.terms.list, 1, 1)
 
-    proof if is_sound {
-      values_multiply(
-        @field,
-        a.terms.list,
-        b.terms.list,
-        at,
-        value,
-        others[at],
-        scale,
-        squares_first,
-      )
-    }
+    proof values_multiply(
+      @field,
+      a.terms.list,
+      b.terms.list,
+      at,
+      value,
+      others[at],
+      scale,
+      squares_first,
+    )
 
     if squares_first { value = @field.mul(value, value) }
     value = @field.mul(@field.mul(value, others[at]), scale)
@@ -141,9 +154,7 @@ fn Transform.multiply(
     proof_only(Outcomes { list: terms }),
     proof_only(Number { value: @field.number_of(scale) }),
   )
-  proof if is_sound {
-    one_block_has_the_counts(@field, values, terms, @field.of(u64(points)), scale)
-  }
+  proof one_block_has_the_counts(@field, values, terms, @field.of(u64(points)), scale)
 
   values.truncate(size)
   Polynomial { coefficients: values, terms: proof_only(Outcomes { list: terms }) }
@@ -152,10 +163,10 @@ fn Transform.multiply(
 // Returns the polynomial's values at `points` roots of unity, where `points` is a power of two.
 fn Transform.evaluate(self, polynomial: Polynomial, points: Int) -> List<Residue> {
   spec terms = polynomial.terms.list
-  spec is_sound = polynomial.counts_terms(@field) and polynomial.coefficients.size <= points
+  proved require polynomial.counts_terms(@field) and polynomial.coefficients.size <= points
   proved require is_power_of_two(points)
   claim result.size == points
-  claim if is_sound { holds(@field, result, 0, points, terms, 1, 1) }
+  claim holds(@field, result, 0, points, terms, 1, 1)
 
   // The first rounds would only copy a short polynomial into each block, so start after them.
   coefficients = polynomial.coefficients
@@ -167,27 +178,23 @@ fn Transform.evaluate(self, polynomial: Polynomial, points: Int) -> List<Residue
   }
 
   for block in 0..points / width {
-    invariant if is_sound { holds(@field, values, 0, block * width, terms, width, 1) }
+    invariant holds(@field, values, 0, block * width, terms, width, 1)
     invariant every at in block * width..points { values[at] == 0 }
 
     start = block * width
     values[start..start + coefficients.size].copy_from(coefficients)
-    proof if is_sound { copy_is_a_block(@field, values, polynomial, block, width) }
+    proof copy_is_a_block(@field, values, polynomial, block, width)
   }
 
   while width > 1 {
     invariant is_power_of_two(width)
-    invariant if is_sound {
-      width <= points and holds(@field, values, 0, points, terms, width, 1)
-    }
+    invariant width <= points and holds(@field, values, 0, points, terms, width, 1)
 
     half = width / 2
     proof smaller_power_divides(width, points)
     for block in 0..points / width {
-      invariant if is_sound { holds(@field, values, 0, block * width, terms, half, 1) }
-      invariant if is_sound {
-        holds(@field, values, block * width, points, terms, width, 1)
-      }
+      invariant holds(@field, values, 0, block * width, terms, half, 1)
+      invariant holds(@field, values, block * width, points, terms, width, 1)
 
       start = block * width
       spec before = values
@@ -197,9 +204,7 @@ fn Transform.evaluate(self, polynomial: Polynomial, points: Int) -> List<Residue
         edit values[start..start + half],
         edit values[start + half..start + width],
       )
-      proof if is_sound {
-        block_splits(@field, before, values, terms, block, half, @roots[block])
-      }
+      proof block_splits(@field, before, values, terms, block, half, @roots[block])
     }
 
     width = half
@@ -215,19 +220,15 @@ fn Transform.interpolate(
   terms: ProofOnly<Outcomes>,
   scale: ProofOnly<Number>,
 ) {
-  spec is_sound = (every term in terms.list { term >= 0 })
-    and holds(@field, old values, 0, old values.size, terms.list, 1, scale.value)
+  proved require (every term in terms.list { term >= 0 })
+    and holds(@field, values, 0, values.size, terms.list, 1, scale.value)
   proved require is_power_of_two(values.size)
-  claim if is_sound {
-    holds(@field, values, 0, values.size, terms.list, values.size, values.size * scale.value)
-  }
+  claim holds(@field, values, 0, values.size, terms.list, values.size, values.size * scale.value)
 
   var half = 1
   while half < values.size {
     invariant is_power_of_two(half), half <= values.size
-    invariant if is_sound {
-      holds(@field, values, 0, values.size, terms.list, half, half * scale.value)
-    }
+    invariant holds(@field, values, 0, values.size, terms.list, half, half * scale.value)
 
     width = 2 * half
     proof {
@@ -236,13 +237,17 @@ fn Transform.interpolate(
     }
 
     for block in 0..values.size / width {
-      invariant if is_sound {
-        holds(@field, values, 0, block * width, terms.list, width, width * scale.value)
-      }
+      invariant holds(@field, values, 0, block * width, terms.list, width, width * scale.value)
 
-      invariant if is_sound {
-        holds(@field, values, block * width, values.size, terms.list, half, half * scale.value)
-      }
+      invariant holds(
+        @field,
+        values,
+        block * width,
+        values.size,
+        terms.list,
+        half,
+        half * scale.value,
+      )
 
       start = block * width
       spec before = values
@@ -252,9 +257,7 @@ fn Transform.interpolate(
         edit values[start..start + half],
         edit values[start + half..start + width],
       )
-      proof if is_sound {
-        block_merges(self, before, values, terms.list, block, half, half * scale.value)
-      }
+      proof block_merges(self, before, values, terms.list, block, half, half * scale.value)
     }
 
     half = width

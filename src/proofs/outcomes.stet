@@ -142,3 +142,40 @@ pub proof fn bounds_add_up(a: [Int], b: [Int], a_end: Int, b_end: Int) {
 
   if b.size > 0 { bounds_add_up(a, b[..b.size - 1], a_end, b_end) }
 }
+
+pub proof fn all_sums_of_joined(a: [List<Int>], b: [List<Int>]) {
+  claim all_sums(a + b) == sums(all_sums(a), all_sums(b))
+
+  if b.last() is some(last) {
+    all_sums_of_joined(a, b[..b.size - 1])
+    sums_associate(all_sums(a), all_sums(b[..b.size - 1]), last)
+  } else {
+    zero_adds_nothing(all_sums(a))
+  }
+}
+
+// This is (a b)(c d) = (a c)(b d), for lists `ab` and `cd` that may be in any order.
+pub proof fn sums_regroup(ab: [Int], cd: [Int], a: [Int], b: [Int], c: [Int], d: [Int]) {
+  require is_permutation(ab, sums(a, b)), is_permutation(cd, sums(c, d))
+
+  claim is_permutation(sums(ab, cd), sums(sums(a, c), sums(b, d)))
+
+  sums_ignore_order(ab, cd, sums(a, b), sums(c, d))
+  sums_associate(sums(a, b), c, d)
+  last_two_swap(a, b, c)
+  sums_ignore_order(sums(sums(a, b), c), d, sums(sums(a, c), b), d)
+  sums_associate(sums(a, c), b, d)
+}
+
+pub proof fn repeats_add_up(choice: [Int], times: Int, more: Int) {
+  require times >= 0, more >= 0
+
+  claim repeated(choice, times + more) == sums(repeated(choice, times), repeated(choice, more))
+
+  if more > 0 {
+    repeats_add_up(choice, times, more - 1)
+    sums_associate(repeated(choice, times), repeated(choice, more - 1), choice)
+  } else {
+    zero_adds_nothing(repeated(choice, times))
+  }
+}

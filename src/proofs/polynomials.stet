@@ -569,3 +569,129 @@ proof fn one_block_has_the_counts(
     modular.reciprocal_cancels(field, values[at], points, scale, values.size, terms.count_of(at))
   }
 }
+
+// ## Products of powers
+
+spec fn terms_of_all(factors: [Polynomial]) -> [Int] {
+  all_sums(factors.map(factor => factor.terms.list))
+}
+
+// The terms of the product, if each exponent loses its lowest `bit` bits.
+spec fn raised_down_to(powers: [Power], bit: Int) -> [Int] {
+  require 0 <= bit < 64
+
+  all_sums(powers.map(power => repeated(power.base.terms.list, power.exponent >> bit)))
+}
+
+spec fn bases_with_bit(powers: [Power], bit: Int) -> [Polynomial] {
+  require 0 <= bit < 64
+
+  powers.filter(power => (power.exponent >> bit) & 1 == 1).map(power => power.base)
+}
+
+proof fn halves_multiply(factors: [Polynomial], half: Int) {
+  require 0 <= half <= factors.size
+
+  claim terms_of_all(factors) == sums(terms_of_all(factors[..half]), terms_of_all(factors[half..]))
+  claim if factors.size == 1 { terms_of_all(factors) == factors[0].terms.list }
+
+  low = factors[..half].map(factor => factor.terms.list)
+  high = factors[half..].map(factor => factor.terms.list)
+  prove factors.map(factor => factor.terms.list) == low + high
+  outcomes.all_sums_of_joined(low, high)
+  if factors.size == 1 { outcomes.zero_adds_nothing(factors[0].terms.list) }
+}
+
+proof fn nothing_is_raised_yet(powers: [Power], bits: Int) {
+  require 0 <= bits < 64, every power in powers { power.exponent >> bits == 0 }
+
+  claim raised_down_to(powers, bits) == [0]
+
+  if powers.size > 0 {
+    nothing_is_raised_yet(powers[..powers.size - 1], bits)
+    last_is_raised(powers, bits)
+    outcomes.zero_adds_nothing([0])
+  }
+}
+
+proof fn last_is_raised(powers: [Power], bit: Int) {
+  require 0 <= bit < 64, powers.size > 0
+
+  spec last = powers[powers.size - 1]
+  claim raised_down_to(powers, bit) == sums(
+    raised_down_to(powers[..powers.size - 1], bit),
+    repeated(last.base.terms.list, last.exponent >> bit),
+  )
+}
+
+proof fn last_has_bit_or_not(powers: [Power], bit: Int) {
+  require 0 <= bit < 64, powers.size > 0
+
+  spec last = powers[powers.size - 1]
+  spec earlier = bases_with_bit(powers[..powers.size - 1], bit)
+  claim terms_of_all(bases_with_bit(powers, bit))
+    == sums(terms_of_all(earlier), repeated(last.base.terms.list, (last.exponent >> bit) & 1))
+
+  if (last.exponent >> bit) & 1 == 1 {
+    prove identical(bases_with_bit(powers, bit), earlier + [last.base])
+    outcomes.zero_adds_nothing(last.base.terms.list)
+  } else {
+    prove identical(bases_with_bit(powers, bit), earlier)
+    outcomes.zero_adds_nothing(terms_of_all(earlier))
+  }
+}
+
+proof fn squared_and_multiplied(powers: [Power], bit: Int) {
+  require 0 <= bit < 63
+
+  spec before = raised_down_to(powers, bit + 1)
+  claim is_permutation(
+    raised_down_to(powers, bit),
+    sums(sums(before, before), terms_of_all(bases_with_bit(powers, bit))),
+  )
+
+  if powers.last() is some(last) {
+    others = powers[..powers.size - 1]
+    squared_and_multiplied(others, bit)
+    last_is_raised(powers, bit)
+    last_is_raised(powers, bit + 1)
+    last_has_bit_or_not(powers, bit)
+
+    base = last.base.terms.list
+    (high, low) = (last.exponent >> (bit + 1), (last.exponent >> bit) & 1)
+    prove last.exponent >> bit == high + high + low
+    outcomes.repeats_add_up(base, high, high)
+    outcomes.repeats_add_up(base, high + high, low)
+
+    (a, b) = (raised_down_to(others, bit + 1), repeated(base, high))
+    (c, d) = (terms_of_all(bases_with_bit(others, bit)), repeated(base, low))
+    squares_regroup(raised_down_to(others, bit), a, b, c, d)
+  } else {
+    outcomes.zero_adds_nothing([0])
+  }
+}
+
+// (a a c)(b b d) = (a b)(a b)(c d)
+proof fn squares_regroup(aac: [Int], a: [Int], b: [Int], c: [Int], d: [Int]) {
+  require is_permutation(aac, sums(sums(a, a), c))
+
+  spec bbd = sums(sums(b, b), d)
+  spec square = sums(sums(a, b), sums(a, b))
+  claim is_permutation(sums(aac, bbd), sums(square, sums(c, d)))
+
+  outcomes.sums_regroup(aac, bbd, sums(a, a), c, sums(b, b), d)
+  outcomes.sums_regroup(sums(a, a), sums(b, b), a, a, b, b)
+  outcomes.sums_ignore_order(sums(sums(a, a), sums(b, b)), sums(c, d), square, sums(c, d))
+}
+
+proof fn one_more_bit(powers: [Power], bit: Int, product: [Int], multiplier: [Int]) {
+  require 0 <= bit < 63, is_permutation(product, raised_down_to(powers, bit + 1))
+  require multiplier == terms_of_all(bases_with_bit(powers, bit))
+
+  claim is_permutation(sums(sums(product, product), multiplier), raised_down_to(powers, bit))
+
+  before = raised_down_to(powers, bit + 1)
+  squared_and_multiplied(powers, bit)
+  outcomes.sums_ignore_order(product, product, before, before)
+  outcomes.sums_ignore_order(sums(product, product), multiplier, sums(before, before), multiplier)
+}
