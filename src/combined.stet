@@ -29,6 +29,8 @@ pub spec fn overall_gaps(shapes: [Shape]) -> [Int] { all_sums(shapes.map(shape =
 // Returns the number of reassignments whose gap is at least as far from zero as `observed_gap`,
 // over the number of all reassignments.
 pub fn probability(shapes: [Shape], observed_gap: Int) -> Fraction {
+  spec wanted = outcomes.as_large(overall_gaps(shapes), observed_gap)
+  claim result.numerator.value() == wanted
   claim result.denominator.value() == overall_gaps(shapes).size
 
   factors = tally_shapes(shapes)
@@ -38,6 +40,12 @@ pub fn probability(shapes: [Shape], observed_gap: Int) -> Fraction {
   // to far more than the total, rather than to a count that looks right.
   fields = modular.fields(total.bit_length() + modular.prime_bits)
   residues = parallel.map(fields, field => count_as_large(field, factors, observed_gap))
+  proof {
+    prove outcomes.as_large(gaps_of_factors(factors), observed_gap) == wanted
+    modular.primes_have_room(fields, total.bit_length())
+    prove modular.pin_down(fields, residues, modular.Number { value: wanted })
+  }
+
   as_large = modular.rebuild(fields, residues)
   if as_large.compare(total) > 0 { panic("the count's residues disagree") }
   Fraction { numerator: as_large, denominator: total }
@@ -205,12 +213,35 @@ fn Factor.power(self, field: Field, step: Int) -> Power {
 
 fn count_as_large(field: Field, factors: [Factor], observed_gap: Int) -> Residue {
   proved require field.has_roots()
+  claim field.stands_for(result, outcomes.as_large(gaps_of_factors(factors), observed_gap))
 
   step = common_step(factors)
   lowest = factors.sum(factor => factor.lowest_gap() * factor.copies)
-  product = polynomials.expand(field, factors.map(factor => factor.power(field, step)))
+  powers = factors.map(factor => factor.power(field, step))
+  product = polynomials.expand(field, powers)
+  spec terms = product.terms.list
+  proof {
+    prove lowest == factors.sum(factor => factor.lowest() * factor.copies)
+    product_has_the_gaps(factors, powers, step)
+    all_terms_are_counted(
+      terms,
+      polynomials.terms_of_product(powers),
+      product.coefficients.size,
+      lowest,
+      step,
+      observed_gap,
+    )
+    modular.zero_is_zero(field)
+  }
+
   var sum: Residue = 0
   for at, count in product.coefficients {
+    spec so_far = as_large_below(terms, at, lowest, step, observed_gap)
+
+    invariant field.stands_for(sum, so_far)
+
+    proof one_more_degree(terms, at, lowest, step, observed_gap)
+    proof modular.adds(field, sum, count, so_far, terms.count_of(at))
     if (lowest + at * step).abs() >= observed_gap.abs() { sum = field.add(sum, count) }
   }
 

@@ -27,3 +27,12 @@ pub spec fn all_sums(choices: [List<Int>]) -> [Int] {
 pub spec fn repeated(choice: [Int], times: Int) -> [Int] {
   if times <= 0 { [0] } else { sums(repeated(choice, times - 1), choice) }
 }
+
+// How many of the outcomes are at least as far from zero as `observed`, on either side.
+pub spec fn as_large(list: [Int], observed: Int) -> Int {
+  list.count(outcome => is_as_large(outcome, observed))
+}
+
+pub spec fn is_as_large(outcome: Int, observed: Int) -> Bool {
+  max(outcome, -outcome) >= max(observed, -observed)
+}

@@ -1,6 +1,7 @@
 // Runs the whole test: ranks each set, combines the sets, and decides whether to flag the gap.
 import ./combined { Shape }
 import ./fraction { Fraction }
+import ./outcomes
 import ./people { Person }
 import ./ranks
 import ./sets { Obstacle, PaySet }
@@ -21,6 +22,14 @@ pub type Review {
   claim @is_flagged == not @threshold.value.is_below(@probability)
   claim @gap == @compared.sum(each => each.gap)
   claim every each in @compared { each.gap == ranks.gap(each.set.people) }
+  claim counts_reassignments(@probability, @compared.map(each => each.set), @gap)
+
+// The numerator is the number of the sets' reassignments whose gap is at least as large as this
+// one, and the denominator is the number of all their reassignments.
+spec fn counts_reassignments(probability: Fraction, counted: [PaySet], gap: Int) -> Bool {
+  probability.numerator.value() == outcomes.as_large(sets.possible_gaps(counted), gap)
+    and probability.denominator.value() == sets.possible_gaps(counted).size
+}
 
 pub fn run(people: [Person], take threshold: Threshold) -> Review {
   claim result.threshold == threshold
@@ -41,9 +50,19 @@ pub fn run(people: [Person], take threshold: Threshold) -> Review {
   }
 
   gap = compared.sum(each => each.gap)
-  probability = combined.probability(compared.map(each => shape_of(each.set)), gap)
+  probability = probability_of(compared, gap)
   is_flagged = threshold.is_met_by(probability)
   Review { compared, uncompared, gap, probability, threshold, is_flagged }
+}
+
+fn probability_of(compared: [Compared], gap: Int) -> Fraction {
+  spec counted = compared.map(each => each.set)
+  claim counts_reassignments(result, counted, gap)
+
+  shapes = compared.map(each => shape_of(each.set))
+  prove every at, shape in shapes { shape.gaps() == compared[at].set.possible_gaps() }
+  prove shapes.map(shape => shape.gaps()) == counted.map(set => set.possible_gaps())
+  combined.probability(shapes, gap)
 }
 
 fn shape_of(set: PaySet) -> Shape {

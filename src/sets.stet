@@ -1,5 +1,6 @@
 // Sorts people into sets with the same job and location. Nothing is ever compared across two sets.
 import ./labelings
+import ./outcomes
 import ./people { Group, Person }
 import ./ranks
 
@@ -45,6 +46,11 @@ pub spec fn PaySet.scores(self) -> [Int] {
 // The gap under each way to deal the set's own labels out again among its own people.
 pub spec fn PaySet.possible_gaps(self) -> [Int] {
   labelings.gaps(@scores(), ranks.members(@people, :first).size)
+}
+
+// The overall gap under each reassignment. Each set's labels are dealt out apart from the others'.
+pub spec fn possible_gaps(all_sets: [PaySet]) -> [Int] {
+  outcomes.all_sums(all_sets.map(set => set.possible_gaps()))
 }
 
 // Returns none if the set can be compared.

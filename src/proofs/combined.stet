@@ -83,3 +83,87 @@ proof fn count_by_steps(gaps: [Int], lowest: Int, step: Int, steps: Int) {
 
   if gaps.size > 0 { count_by_steps(gaps[..gaps.size - 1], lowest, step, steps) }
 }
+
+proof fn gaps_of_sums(a: [Int], b: [Int], a_lowest: Int, b_lowest: Int, step: Int) {
+  claim as_gaps(sums(a, b), a_lowest + b_lowest, step)
+    == sums(as_gaps(a, a_lowest, step), as_gaps(b, b_lowest, step))
+
+  unfold sums(a, b)
+  unfold sums(as_gaps(a, a_lowest, step), as_gaps(b, b_lowest, step))
+  if b.last() is some(last) {
+    gaps_of_sums(a, b[..b.size - 1], a_lowest, b_lowest, step)
+    prove as_gaps(b, b_lowest, step)[..b.size - 1] == as_gaps(b[..b.size - 1], b_lowest, step)
+    shift = b_lowest + last * step
+    prove as_gaps(a.map(term => term + last), a_lowest + b_lowest, step)
+      == as_gaps(a, a_lowest, step).map(gap => gap + shift)
+  }
+}
+
+proof fn gaps_of_repeated(terms: [Int], times: Int, lowest: Int, step: Int) {
+  require times >= 0
+
+  claim as_gaps(repeated(terms, times), lowest * times, step)
+    == repeated(as_gaps(terms, lowest, step), times)
+
+  if times > 0 {
+    gaps_of_repeated(terms, times - 1, lowest, step)
+    gaps_of_sums(repeated(terms, times - 1), terms, lowest * (times - 1), lowest, step)
+  }
+}
+
+proof fn product_has_the_gaps(factors: [Factor], powers: [Power], step: Int) {
+  require factors.size == powers.size
+  require every at, factor in factors { factor.is_written_as(powers[at], step) }
+
+  spec lowest = factors.sum(factor => factor.lowest() * factor.copies)
+  claim gaps_of_factors(factors) == as_gaps(polynomials.terms_of_product(powers), lowest, step)
+
+  if factors.last() is some(last) {
+    at = factors.size - 1
+    (earlier, terms) = (polynomials.terms_of_product(powers[..at]), powers[at].base.terms.list)
+    product_has_the_gaps(factors[..at], powers[..at], step)
+    prove polynomials.terms_of_product(powers) == sums(earlier, repeated(terms, last.copies))
+    prove gaps_of_factors(factors)
+      == sums(gaps_of_factors(factors[..at]), repeated(last.shape.gaps(), last.copies))
+    gaps_of_repeated(terms, last.copies, last.lowest(), step)
+    added = last.lowest() * last.copies
+    gaps_of_sums(earlier, repeated(terms, last.copies), lowest - added, added, step)
+  }
+}
+
+// ## Adding up the coefficients
+
+spec fn as_large_below(terms: [Int], end: Int, lowest: Int, step: Int, observed: Int) -> Int {
+  terms.count(term => term < end and outcomes.is_as_large(lowest + term * step, observed))
+}
+
+proof fn one_more_degree(terms: [Int], degree: Int, lowest: Int, step: Int, observed: Int) {
+  spec is_counted = outcomes.is_as_large(lowest + degree * step, observed)
+  claim as_large_below(terms, degree + 1, lowest, step, observed)
+    == as_large_below(terms, degree, lowest, step, observed)
+      + if is_counted { terms.count_of(degree) } else { 0 }
+
+  if terms.size > 0 {
+    one_more_degree(terms[..terms.size - 1], degree, lowest, step, observed)
+  }
+}
+
+proof fn all_terms_are_counted(
+  terms: [Int],
+  reordered: [Int],
+  end: Int,
+  lowest: Int,
+  step: Int,
+  observed: Int,
+) {
+  require is_permutation(terms, reordered), every term in terms { 0 <= term < end }
+
+  claim as_large_below(terms, 0, lowest, step, observed) == 0
+  claim as_large_below(terms, end, lowest, step, observed)
+    == outcomes.as_large(as_gaps(reordered, lowest, step), observed)
+
+  prove as_large_below(terms, end, lowest, step, observed)
+    == outcomes.as_large(as_gaps(terms, lowest, step), observed)
+
+  permutation_map(terms, reordered, term => lowest + term * step)
+}
