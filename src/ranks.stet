@@ -67,7 +67,7 @@ proof fn pairs_split_by_group(these: [Person], people: [Person]) {
     == net_pairs(these, members(people, :first)) + net_pairs(these, members(people, :second))
 }
 
-proof fn pairs_are_opposite(these: [Person], those: [Person]) {
+pub proof fn pairs_are_opposite(these: [Person], those: [Person]) {
   claim net_pairs(these, those) == -net_pairs(those, these)
 
   sum_by_rows_or_columns(

@@ -21,7 +21,7 @@ pub type Review {
 }
   claim @is_flagged == not @threshold.value.is_below(@probability)
   claim @gap == @compared.sum(each => each.gap)
-  claim every each in @compared { each.gap == ranks.gap(each.set.people) }
+  claim every each in @compared { each.gap == each.set.actual_gap() }
   claim counts_reassignments(@probability, @compared.map(each => each.set), @gap)
 
 // The numerator is the number of the sets' reassignments whose gap is at least as large as this
@@ -36,12 +36,28 @@ pub fn run(people: [Person], take threshold: Threshold) -> Review {
 
   // Every set is either compared or listed with its obstacle.
   claim result.compared.map(each => each.set)
-    == sets.split(people).filter(set => set.obstacle() is none)
+    == sets.split(people).filter(set => set.offers_comparison())
   claim result.uncompared.map(each => each.set)
-    == sets.split(people).filter(set => set.obstacle() is not none)
+    == sets.split(people).filter(set => not set.offers_comparison())
 
+  // The probability is the exact share of all the sets' reassignments, compared or not.
+  spec possible = sets.possible_gaps(sets.split(people))
+  claim result.gap == sets.split(people).sum(set => set.actual_gap())
+  claim result.probability.numerator.value() * possible.size
+    == outcomes.as_large(possible, result.gap) * result.probability.denominator.value()
+
+  // What really happened is never called impossible, and nobody is flagged for a gap of zero.
+  claim 0 < result.probability.numerator.value() <= result.probability.denominator.value()
+  claim if result.gap == 0 { not result.is_flagged }
+
+  all_sets = sets.split(people)
   var compared = List<Compared>(), uncompared = List<Uncompared>()
-  for set in sets.split(people) {
+  for done, set in all_sets {
+    invariant compared.map(each => each.set)
+      == all_sets[..done].filter(each => each.offers_comparison())
+    invariant uncompared.map(each => each.set)
+      == all_sets[..done].filter(each => not each.offers_comparison())
+
     if set.obstacle() is some(obstacle) {
       uncompared.push(Uncompared { set, obstacle })
     } else {
@@ -51,6 +67,17 @@ pub fn run(people: [Person], take threshold: Threshold) -> Review {
 
   gap = compared.sum(each => each.gap)
   probability = probability_of(compared, gap)
+  proof {
+    counted = compared.map(each => each.set)
+    prove gap == counted.sum(set => set.actual_gap())
+    sets.actual_gap_is_possible(counted)
+    outcomes.observed_is_counted(sets.possible_gaps(counted), gap)
+    sets.only_comparisons_matter(all_sets, gap)
+    prove if gap == 0 {
+      probability.numerator.value() == probability.denominator.value()
+    }
+  }
+
   is_flagged = threshold.is_met_by(probability)
   Review { compared, uncompared, gap, probability, threshold, is_flagged }
 }

@@ -1,4 +1,6 @@
 // Sorts people into sets with the same job and location. Nothing is ever compared across two sets.
+part proofs/sets
+
 import ./labelings
 import ./outcomes
 import ./people { Group, Person }
@@ -43,6 +45,21 @@ pub spec fn PaySet.scores(self) -> [Int] {
   @people.map(person => ranks.score_of(person.pay, @people))
 }
 
+// The gap under the labels that its people really have.
+pub spec fn PaySet.actual_gap(self) -> Int {
+  ranks.net_pairs(ranks.members(@people, :first), @people)
+}
+
+pub spec fn PaySet.offers_comparison(self) -> Bool {
+  opaque
+
+  @people.any(person => person.group == :first)
+    and @people.any(person => person.group == :second)
+    and any a in @people {
+      any b in @people { a.pay.is_below(b.pay) }
+    }
+}
+
 // The gap under each way to deal the set's own labels out again among its own people.
 pub spec fn PaySet.possible_gaps(self) -> [Int] {
   labelings.gaps(@scores(), ranks.members(@people, :first).size)
@@ -55,6 +72,7 @@ pub spec fn possible_gaps(all_sets: [PaySet]) -> [Int] {
 
 // Returns none if the set can be compared.
 pub fn PaySet.obstacle(self) -> Obstacle? {
+  claim (result is none) == @offers_comparison()
   claim (result is none)
     == (@headcount(:first) > 0 and @headcount(:second) > 0 and any a in @people {
       any b in @people { a.pay.is_below(b.pay) }

@@ -129,3 +129,30 @@ pub proof fn order_of_people_is_ignored(a: [Int], b: [Int], labels: Int) {
     count_ignores_order(a, b, labels, gap)
   }
 }
+
+pub proof fn one_way_to_label_all_alike(scores: [Int], labels: Int) {
+  claim if labels < 0 or labels > scores.size { gaps(scores, labels).size == 0 }
+  claim if labels == 0 or labels == scores.size { gaps(scores, labels).size == 1 }
+
+  if scores.size > 0 {
+    split_on_last(scores, labels)
+    one_way_to_label_all_alike(scores[..scores.size - 1], labels)
+    one_way_to_label_all_alike(scores[..scores.size - 1], labels - 1)
+  } else {
+    nobody_has_no_gap(labels)
+  }
+}
+
+pub proof fn zero_scores_have_no_gap(scores: [Int], labels: Int) {
+  require every score in scores { score == 0 }
+
+  claim every gap in gaps(scores, labels) { gap == 0 }
+
+  if scores.size > 0 {
+    split_on_last(scores, labels)
+    zero_scores_have_no_gap(scores[..scores.size - 1], labels)
+    zero_scores_have_no_gap(scores[..scores.size - 1], labels - 1)
+  } else {
+    nobody_has_no_gap(labels)
+  }
+}

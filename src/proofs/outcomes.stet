@@ -179,3 +179,32 @@ pub proof fn repeats_add_up(choice: [Int], times: Int, more: Int) {
     zero_adds_nothing(repeated(choice, times))
   }
 }
+
+pub proof fn sums_has_each_pair(a: [Int], b: [Int], x: Int, y: Int) {
+  require a.has(x), b.has(y)
+
+  claim sums(a, b).has(x + y)
+
+  unfold sums(a, b)
+  if b[b.size - 1] != y { sums_has_each_pair(a, b[..b.size - 1], x, y) }
+}
+
+pub proof fn zeros_only_repeat(a: [Int], zeros: [Int], observed: Int) {
+  require every zero in zeros { zero == 0 }
+
+  claim as_large(sums(a, zeros), observed) == as_large(a, observed) * zeros.size
+  claim every x in sums(a, zeros) { a.has(x) }
+
+  unfold sums(a, zeros)
+  if zeros.size > 0 {
+    zeros_only_repeat(a, zeros[..zeros.size - 1], observed)
+    prove sums(a, zeros) == sums(a, zeros[..zeros.size - 1]) + a
+  }
+}
+
+pub proof fn observed_is_counted(list: [Int], observed: Int) {
+  require list.has(observed)
+
+  claim 0 < as_large(list, observed) <= list.size
+  claim if observed == 0 { as_large(list, observed) == list.size }
+}
