@@ -2,7 +2,7 @@
 // person out would change the ranks of their colleagues.
 import csv
 import unicode
-import ./fraction
+import ./fraction { Fraction }
 import ./people { Group, Person }
 
 // `labels` has the first group's label and then the second's, in alphabetical order.
@@ -39,14 +39,50 @@ pub fn Problem.message(self) -> Text {
   }
 }
 
+// What one row of the file says, as it's spelled there.
+data Row { job: Text, location: Text, label: Text, pay: Fraction }
+
+spec fn is_same_name(a: Str, b: Str) -> Bool { unicode.name_key(a) == unicode.name_key(b) }
+
+// There's one person for each row, whose group is shown by the label on that row.
+spec fn Roster.matches(self, rows: [Row?]) -> Bool {
+  @people.size == rows.size
+    and every at, person in @people { is_from(rows[at], person, @label(person.group)) }
+}
+
+spec fn is_from(found: Row?, person: Person, label: Str) -> Bool {
+  found is some(row)
+    and is_same_name(label, row.label)
+    and is_same_name(person.job, row.job)
+    and is_same_name(person.location, row.location)
+    and person.pay == row.pay
+}
+
+// The rows that this call has read so far, in order. One that couldn't be read is none.
+spec fn rows_read() -> [Row?] { read_row.calls.map(call => call.result) }
+
 // Keeps the first spelling of each name, so that "Nurse" and "NURSE" become the same text.
 type Spellings { by_key: Map<Text, Text> = Map() }
+  claim every key, spelling in @by_key { unicode.name_key(spelling) == key }
 
 fn Spellings.unify(edit self, name: Str) -> Text {
+  claim is_same_name(result, name)
+
   @by_key.get_or_insert(unicode.name_key(name), name)
 }
 
+spec fn is_column(header: [Text], at: Int, column: Column) -> Bool {
+  header.get(at) is some(name) and unicode.name_key(name) == column.name
+}
+
+spec fn are_columns(header: [Text], positions: [Int]) -> Bool {
+  positions.size == Column.all.size
+    and every column: Column { is_column(header, positions[Int(column)], column) }
+}
+
 fn find_column(header: [Text], column: Column) -> Int {
+  claim if succeeds { is_column(header, result, column) }
+
   names = header.map(name => unicode.name_key(name))
   if names.count(name => name == column.name) > 1 { fail Problem.repeated_column(column) }
   names.find_where(name => name == column.name) else fail Problem.missing_column(column)
@@ -59,27 +95,71 @@ fn cell(reader: csv.Reader, positions: [Int], column: Column) -> Str {
   text
 }
 
+fn read_row(reader: csv.Reader, positions: [Int]) -> Row {
+  proved require are_columns(reader.names, positions)
+  claim if succeeds {
+    result.job == unicode.trim(reader.row[positions[Int(Column.job)]])
+      and result.location == unicode.trim(reader.row[positions[Int(Column.location)]])
+      and result.label == unicode.trim(reader.row[positions[Int(Column.group)]])
+      and fraction.read_decimal(unicode.trim(reader.row[positions[Int(Column.pay)]])) == result.pay
+  }
+
+  job = cell(reader, positions, :job)
+  location = cell(reader, positions, :location)
+  label = cell(reader, positions, :group)
+  pay = fraction.read_decimal(cell(reader, positions, :pay)) else fail Problem.bad_pay(reader.line)
+  Row { job, location, label, pay }
+}
+
+// Claims name this and not `next`, which is also called for the header.
+fn next_row(edit reader: csv.Reader) -> Bool { reader.next() }
+
+spec fn skips_only_blank_rows() -> Bool {
+  after next_row(advanced) returned has_row {
+    not has_row
+      or advanced.row.all(value => value.is_blank())
+      or any read_row(given, _) returned _ {
+        given.line == advanced.line and given.row == advanced.row
+      }
+  }
+}
+
 fn read_rows(text: Str) -> Roster {
+  claim if succeeds {
+    result.matches(rows_read()) and result.labels[0] != result.labels[1]
+  }
+
+  // It reads to the end of the file, and leaves nobody out.
+  claim if succeeds { last next_row returned false and skips_only_blank_rows() }
+
   var reader = csv.named_reader(text, ',')
   positions = Column.all.map(column => find_column(reader.names, column))
   var jobs = Spellings {}, locations = Spellings {}, spellings = Spellings {}
   var labels = List<Text>(), people = List<Person>()
-  while reader.next() {
+  while next_row(edit reader) {
+    invariant skips_only_blank_rows()
+    invariant labels.size <= 2,
+      labels.size < 2 or labels[0] != labels[1],
+      people.size == rows_read().size
+    invariant every at, person in people {
+      Int(person.group) < labels.size
+        and is_from(rows_read()[at], person, labels[Int(person.group)])
+    }
+
     // A spreadsheet exports an empty row as a line of commas.
     if reader.row.all(value => value.is_blank()) { continue }
 
-    job = jobs.unify(cell(reader, positions, :job))
-    location = locations.unify(cell(reader, positions, :location))
-    label = spellings.unify(cell(reader, positions, :group))
-    pay = fraction.read_decimal(cell(reader, positions, :pay))
-      else fail Problem.bad_pay(reader.line)
+    row = read_row(reader, positions)
+    job = jobs.unify(row.job)
+    location = locations.unify(row.location)
+    label = spellings.unify(row.label)
     labels.push_unique(label)
     if labels.size > 2 { fail Problem.third_label(reader.line, labels) }
     people.push(Person {
       job,
       location,
       group: if label == labels[0] { :first } else { :second },
-      pay,
+      pay: row.pay,
     })
   }
 
@@ -91,6 +171,10 @@ fn read_rows(text: Str) -> Roster {
 }
 
 pub fn read(contents: [u8]) -> Roster fails Problem {
+  claim if succeeds {
+    result.matches(rows_read()) and result.labels[0] != result.labels[1]
+  }
+
   text = contents.utf8() else fail Problem.not_utf8
   if text.is_blank() { fail Problem.no_rows }
   var roster = read_rows(text) catch csv.ParseError(error) { fail Problem.bad_csv(error) }

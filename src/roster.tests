@@ -20,6 +20,22 @@ test "labels are in alphabetical order, whichever comes first" {
   expect roster.people == [person("Cook", "Rio", :second, "9"), person("Cook", "Rio", :first, "8")]
 }
 
+// By their bytes, "M" is before "f" and "m" is after "F".
+test "everyone keeps the label on their row, in whatever order and spelling the labels come" {
+  spellings: List<Text> = ["f", " F", "m ", "M"]
+  written = [each(0..4), each(0..4), each(0..4), each(0..4)].map(at => spellings[at])
+  contents = header + List.filled_by(4, at => "Cook,Rio,{written[at]},{at}\n").join("")
+  expected = written.map(label => label.trim().lower_ascii())
+  if expected.all(label => label == expected[0]) {
+    expect read(contents) fails :one_label(_)
+    return
+  }
+
+  roster = read(contents)
+  expect roster.people.map(each => roster.label(each.group).lower_ascii()) == expected
+  expect roster.label(:first).lower_ascii() == "f"
+}
+
 test "case, outer spaces and how an accent was typed don't make a new name" {
   roster = read("{header}Cook,Li\u{e8}ge,F,1\n COOK ,lie\u{300}ge,f, 2 \ncook,Liege,M,3\n")
   expect roster.people == [
