@@ -19,6 +19,15 @@ pub fn Fraction.compare(self, other: Fraction) -> Int {
 
 // Reads digits with an optional decimal point, such as 52000, 18.75 or .05.
 pub fn read_decimal(text: Str) -> Fraction? {
+  // It's all the digits as one number, over a ten for each digit after the point.
+  spec decimals = text.cut('.').1 else ""
+  spec digits = text.cut('.').0 + decimals
+  claim (result is not none) == (digits.size > 0 and every digit in digits { '0' <= digit <= '9' })
+  claim if result is some(number) {
+    number.numerator.value() == value_of_digits(digits, 10)
+      and number.denominator.value() == big.power(10, decimals.size)
+  }
+
   (whole, after_point) = text.cut('.')
   places = after_point else ""
   numerator = try Nat.parse_decimal("{whole}{places}", system.no_limit)
@@ -27,6 +36,12 @@ pub fn read_decimal(text: Str) -> Fraction? {
 
 // Reads two whole numbers with a slash between them, such as 1/60.
 pub fn read_ratio(text: Str) -> Fraction? {
+  claim if result is some(number) {
+    text.cut('/') is (above, some(below))
+      and number.numerator.value() == value_of_digits(above, 10)
+      and number.denominator.value() == value_of_digits(below, 10)
+  }
+
   (top, some(bottom)) = text.cut('/') else return none
   numerator = try Nat.parse_decimal(top, system.no_limit)
   denominator = try Nat.parse_decimal(bottom, system.no_limit)

@@ -12,6 +12,12 @@ pub Threshold is FromText {
   misfit = "must be above 0 and below 1, such as 0.05 or 1/60"
 
   fn read(text: Str) -> Threshold? {
+    claim if result is some(threshold) {
+      threshold.written == text
+        and (fraction.read_decimal(text) == threshold.value
+          or fraction.read_ratio(text) == threshold.value)
+    }
+
     value = try (fraction.read_decimal(text) else fraction.read_ratio(text))
     if value.numerator.is_zero() or value.numerator.compare(value.denominator) >= 0 { return none }
     Threshold { written: text, value }
