@@ -47,6 +47,18 @@ fn warn_of_large_sets(people: [Person]) {
 }
 
 fn main() -> u8 {
+  // The review is of everyone who was read, at the threshold that was given, and the report is of
+  // that review, under the labels that were read.
+  claim before review.run(people, threshold) {
+    (last roster.read returned staff and people == staff.people)
+      and (last cli.read<Options> returned options and threshold == options.threshold)
+  }
+
+  claim before report.write(named, reported, _) {
+    (last roster.read returned staff and named == staff)
+      and (last review.run returned outcome and reported == outcome)
+  }
+
   options = cli.read<Options>("paygap", reject_repeats: true) catch e { return cli.report(e) }
   contents = io.reader_or_stdin(options.file?.path()).read_all() catch e {
     return stop(:unreadable, "{e}")

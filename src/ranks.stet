@@ -55,11 +55,21 @@ pub fn gap(people: [Person]) -> Int {
 
   // The gap never points at the wrong group, and pay differences within a group don't add to it.
   claim result == net_pairs(members(people, :first), members(people, :second)) by {
-    pairs_split_by_group(members(people, :first), people)
-    pairs_are_opposite(members(people, :first), members(people, :first))
+    gap_counts_pairs(people)
   }
 
   people.filter(person => person.group == :first).sum(person => score(person.pay, people))
+}
+
+pub proof fn gap_counts_pairs(people: [Person]) {
+  spec firsts = members(people, :first)
+  spec seconds = members(people, :second)
+  claim net_pairs(firsts, people) == net_pairs(firsts, seconds)
+  claim net_pairs(firsts, people) == -net_pairs(seconds, firsts)
+
+  pairs_split_by_group(firsts, people)
+  pairs_are_opposite(firsts, firsts)
+  pairs_are_opposite(firsts, seconds)
 }
 
 proof fn pairs_split_by_group(these: [Person], people: [Person]) {

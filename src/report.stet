@@ -21,6 +21,12 @@ pub type Top = Int where it >= 1
 pub data Detail { top: Top, all_digits: Bool }
 
 pub fn write(roster: Roster, review: Review, detail: Detail) -> Text {
+  // The overall gap is the one that's put in words, and each table is headed by the right group.
+  claim before gap_sentence(named, gap) { named.labels == roster.labels and gap == review.gap }
+  claim before contributor_table(named, ranked, group, _) {
+    named.labels == roster.labels and every each in ranked { each.set.ranks_lower(group) }
+  }
+
   var sections: List<Text> = [summary(roster, review, detail)]
 
   // Gaps in opposite directions cancel in the total, so both are shown, the larger side first.
@@ -75,6 +81,16 @@ fn sets_and_people(set_count: Int, headcount: Int) -> Text {
 }
 
 fn gap_sentence(roster: Roster, gap: Int) -> Text {
+  claim if gap < 0 {
+    result.starts_with("{roster.label(:first)} ranks lower overall, ")
+  }
+
+  claim if gap > 0 {
+    result.starts_with("{roster.label(:second)} ranks lower overall, ")
+  }
+
+  claim if gap == 0 { result == "neither group ranks lower overall" }
+
   group = lower_group(gap) else return "neither group ranks lower overall"
   "{roster.label(group)} ranks lower overall, with a rank sum {numbers.ranks(gap.abs())} below what's expected"
 }
@@ -107,6 +123,10 @@ fn set_cells(set: PaySet) -> List<Text> {
 }
 
 fn contributor_table(roster: Roster, ranked: [Compared], group: Group, top: Top) -> Text {
+  claim result.starts_with(
+    "Sets where {printf.replace_control_chars(roster.label(group))} ranks lower, "
+  )
+
   label = printf.replace_control_chars(roster.label(group))
   var rows: List<List<Text>> = [set_headings(roster) + ["{label} rank sum", "Expected", "Gap"]]
   for each in ranked[..min(top, ranked.size)] {

@@ -96,3 +96,80 @@ test "names can't add lines or terminal codes to the report" {
   text = report_on("\"a\nResult\",\u{1b}[2J,\"F\nResult\",1\n\"a\nResult\",\u{1b}[2J,M,2")
   expect text.count("\nResult") == 1 and not text.contains("\u{1b}")
 }
+
+// The cases aren't in alphabetical order, and there are few, so that ties and large sets are
+// common.
+type Job = nurse | cook | pilot
+type Label = women | men
+type Pay = Int where 1 <= it <= 5
+data Row { job: Job, label: Label, pay: Pay }
+type Rows = List<Row> where 2 <= it.size <= 24
+
+// The model works from the rows alone, and calls nothing of the program's. Halves are exact floats.
+fn rank_sum(set: [Row], label: Label) -> F64 {
+  set
+    .filter(row => row.label == label)
+    .sum(
+      row => F64(
+        set.count(other => other.pay < row.pay) + set.count(other => other.pay <= row.pay) + 1
+      ) / 2.0
+    )
+}
+
+fn headcount(set: [Row], label: Label) -> Int { set.count(row => row.label == label) }
+
+fn shortfall(set: [Row], label: Label) -> F64 {
+  F64(headcount(set, label) * (set.size + 1)) / 2.0 - rank_sum(set, label)
+}
+
+fn first_cells(set: [Row]) -> Text {
+  "{set[0].job.name} Rio {headcount(set, :men)} {headcount(set, :women)}"
+}
+
+fn expected_contributors(by_job: [List<Row>], label: Label) -> List<Text> {
+  behind = by_job.filter(set => shortfall(set, label) > 0.0)
+  if behind.is_empty() { return [] }
+  var lines: List<Text> = ["Job Location men women {label.name} rank sum Expected Gap"]
+  for set in behind.sorted_by(set => -shortfall(set, label)) {
+    (actual, gap) = (rank_sum(set, label), shortfall(set, label))
+    lines.push("{first_cells(set)} {actual} {actual + gap} {gap}")
+  }
+
+  lines
+}
+
+fn expected_obstacles(by_job: [List<Row>]) -> List<Text> {
+  var lines = List<Text>()
+  for set in by_job {
+    if set.all(row => row.label == set[0].label) {
+      lines.push("{first_cells(set)} everyone is in group {set[0].label.name}")
+    } else if set.all(row => row.pay == set[0].pay) {
+      lines.push("{first_cells(set)} everyone has the same pay")
+    }
+  }
+
+  if not lines.is_empty() { lines.insert(0, "Job Location men women Reason") }
+  lines
+}
+
+// Returns the table's lines, with one space between cells.
+fn table_under(text: Str, heading: Str) -> List<Text> {
+  (_, some(rest)) = text.cut_text("\n{heading}\n") else return []
+  rest.cut_text("\n\n").0.lines().map(line => line.words().list().join(" "))
+}
+
+test "each group that's named, and each number in a table, is what the rows give" (rows: Rows) {
+  if rows.all(row => row.label == rows[0].label) { return }  // Such a file is refused.
+  text = report_on(rows.map(row => "{row.job.name},Rio,{row.label.name},{row.pay}\n").join(""))
+  by_job = rows.sorted_by(row => row.job.name).group_by(row => row.job).values()
+  for label in Label.all {
+    gap = by_job.sum(set => shortfall(set, label))
+    expect text.contains(" {label.name} ranks lower overall") == (gap > 0.0)
+    expect text.contains("neither group ranks lower") == (gap == 0.0 and text.contains("\nGap "))
+    if gap > 0.0 { expect text.contains("with a rank sum {gap} below") }
+    expect table_under(text, "Sets where {label.name} ranks lower, largest contribution first")
+      == expected_contributors(by_job, label)
+  }
+
+  expect table_under(text, "Sets that offer no comparison") == expected_obstacles(by_job)
+}

@@ -45,8 +45,22 @@ pub spec fn PaySet.scores(self) -> [Int] {
   @people.map(person => ranks.score_of(person.pay, @people))
 }
 
+// Of the pairs of colleagues from different groups, this group's is paid less more often than more.
+pub spec fn PaySet.ranks_lower(self, group: Group) -> Bool {
+  opaque
+
+  others = ranks.members(@people, if group == :first { :second } else { :first })
+  ranks.net_pairs(ranks.members(@people, group), others) < 0
+}
+
 // The gap under the labels that its people really have.
 pub spec fn PaySet.actual_gap(self) -> Int {
+  opaque
+
+  claim (result < 0) == @ranks_lower(:first), (result > 0) == @ranks_lower(:second) by {
+    ranks.gap_counts_pairs(@people)
+  }
+
   ranks.net_pairs(ranks.members(@people, :first), @people)
 }
 
