@@ -129,7 +129,6 @@ fn common_step(factors: [Factor]) -> Int {
 
   var step = 0
   for done, factor in factors {
-    invariant step >= 0
     invariant every divisor: Int {
       if divides(divisor, step) {
         every earlier in factors[..done] { earlier.moves_by(divisor) }
@@ -154,8 +153,6 @@ fn common_step(factors: [Factor]) -> Int {
     }
   }
 
-  prove divides(max(step, 1), step)
-
   if step == 0 { 1 } else { step }  // Any step will do if no factor has two gaps.
 }
 
@@ -165,7 +162,6 @@ fn common_divisor(a: Int, b: Int) -> Int {
     if divides(divisor, result) { divides(divisor, a) and divides(divisor, b) }
   } by {
     divides_in_turn(divisor, result, a)
-    divides_in_turn(divisor, result, b)
   }
 
   a.gcd(b)

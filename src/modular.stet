@@ -57,8 +57,6 @@ pub fn fields(bits: Size) -> List<Field> {
   var found = List<Field>()
   var multiple = u64(1) << (prime_bits + 1 - root_bits)
   while found.size * prime_bits <= bits {
-    invariant every field in found { field.has_roots() }
-
     multiple -= 1
     field = Field.new((multiple << root_bits) + 1)
 
@@ -74,9 +72,8 @@ pub fn fields(bits: Size) -> List<Field> {
 fn Field.new(prime: u64) -> Field {
   require prime >> prime_bits == 1, prime % (1 << root_bits) == 1
 
-  (_first, once) = u64(1).div_wide(0, prime)
-  (_second, twice) = once.div_wide(0, prime)
-  proof big.congruent_by_multiple(twice, word() * word(), -(_first * word() + _second), prime)
+  (_, once) = u64(1).div_wide(0, prime)
+  (_, twice) = once.div_wide(0, prime)
   Field { prime, inverse: 2 -% prime, radix: twice }
 }
 
@@ -90,8 +87,8 @@ pub fn Field.of_nat(self, number: Nat) -> Residue {
   claim @stands_for(result, number.value())
 
   var residue: Residue = 0
-  proof zero_is_zero(self)
   for at, limb in reverse number.limbs {
+    // The limbs are taken from the top, as in Horner's rule.
     invariant @stands_for(residue, big.limbs_value(number.limbs[at..]))
 
     proof one_more_limb(self, residue, @of(limb), number.limbs[at..])

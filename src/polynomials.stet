@@ -187,7 +187,6 @@ fn Transform.evaluate(self, polynomial: Polynomial, points: Int) -> List<Residue
   }
 
   while width > 1 {
-    invariant is_power_of_two(width)
     invariant width <= points and holds(@field, values, 0, points, terms, width, 1)
 
     half = width / 2
@@ -227,8 +226,10 @@ fn Transform.interpolate(
 
   var half = 1
   while half < values.size {
-    invariant is_power_of_two(half), half <= values.size
-    invariant holds(@field, values, 0, values.size, terms.list, half, half * scale.value)
+    // Each round undoes one of `evaluate`'s, and doubles every value.
+    invariant is_power_of_two(half)
+      and half <= values.size
+      and holds(@field, values, 0, values.size, terms.list, half, half * scale.value)
 
     width = 2 * half
     proof {

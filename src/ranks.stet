@@ -69,7 +69,6 @@ pub proof fn gap_counts_pairs(people: [Person]) {
 
   pairs_split_by_group(firsts, people)
   pairs_are_opposite(firsts, firsts)
-  pairs_are_opposite(firsts, seconds)
 }
 
 proof fn pairs_split_by_group(these: [Person], people: [Person]) {

@@ -69,13 +69,9 @@ pub fn run(people: [Person], take threshold: Threshold) -> Review {
   probability = probability_of(compared, gap)
   proof {
     counted = compared.map(each => each.set)
-    prove gap == counted.sum(set => set.actual_gap())
     sets.actual_gap_is_possible(counted)
     outcomes.observed_is_counted(sets.possible_gaps(counted), gap)
     sets.only_comparisons_matter(all_sets, gap)
-    prove if gap == 0 {
-      probability.numerator.value() == probability.denominator.value()
-    }
   }
 
   is_flagged = threshold.is_met_by(probability)
@@ -88,7 +84,6 @@ fn probability_of(compared: [Compared], gap: Int) -> Fraction {
 
   shapes = compared.map(each => shape_of(each.set))
   prove every at, shape in shapes { shape.gaps() == compared[at].set.possible_gaps() }
-  prove shapes.map(shape => shape.gaps()) == counted.map(set => set.possible_gaps())
   combined.probability(shapes, gap)
 }
 

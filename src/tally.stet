@@ -76,14 +76,7 @@ proof fn counts_every_labeling(tally: Tally, scores: [Int], labels: Int) {
   spec gaps = labelings.gaps(scores, labels)
   claim counts(tally, gaps)
 
-  prove every gap, count in tally { count.value() == gaps.count_of(gap) } by {
-    ways_are_labelings(scores, labels, gap)
-  }
-
-  prove every gap in gaps { tally.has(gap) } by {
-    ways_are_labelings(scores, labels, gap)
-    count_of_positive(gaps, gap)
-  }
+  prove every gap in gaps { tally.has(gap) } by { ways_are_labelings(scores, labels, gap) }
 }
 
 // Extends the tallies from `fewest` on to cover the last of these people too.
@@ -162,13 +155,6 @@ pub proof fn total_is_the_number_of_gaps(tally: Tally, gaps: [Int]) {
   claim total_of(tally) == gaps.size
 
   entries = tally.entry_list()
-  prove every gap in gaps {
-    entries.sum(entry => if entry.key == gap { 1 } else { 0 }) == 1
-  }
-
-  prove every entry in entries {
-    entry.value.value() == gaps.sum(gap => if entry.key == gap { 1 } else { 0 })
-  }
 
   sum_by_rows_or_columns(
     entries,

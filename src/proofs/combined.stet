@@ -71,8 +71,6 @@ spec fn as_gaps(terms: [Int], lowest: Int, step: Int) -> [Int] {
 
 proof fn divides_in_turn(a: Int, b: Int, c: Int) {
   claim if divides(a, b) and divides(b, c) { divides(a, c) }
-
-  if divides(a, b) and divides(b, c) { big.congruent_by_multiple(c, 0, (c / b) * (b / a), a) }
 }
 
 proof fn count_by_steps(gaps: [Int], lowest: Int, step: Int, steps: Int) {
@@ -88,8 +86,6 @@ proof fn gaps_of_sums(a: [Int], b: [Int], a_lowest: Int, b_lowest: Int, step: In
   claim as_gaps(sums(a, b), a_lowest + b_lowest, step)
     == sums(as_gaps(a, a_lowest, step), as_gaps(b, b_lowest, step))
 
-  unfold sums(a, b)
-  unfold sums(as_gaps(a, a_lowest, step), as_gaps(b, b_lowest, step))
   if b.last() is some(last) {
     gaps_of_sums(a, b[..b.size - 1], a_lowest, b_lowest, step)
     prove as_gaps(b, b_lowest, step)[..b.size - 1] == as_gaps(b[..b.size - 1], b_lowest, step)
@@ -164,6 +160,4 @@ proof fn all_terms_are_counted(
 
   prove as_large_below(terms, end, lowest, step, observed)
     == outcomes.as_large(as_gaps(terms, lowest, step), observed)
-
-  permutation_map(terms, reordered, term => lowest + term * step)
 }

@@ -36,7 +36,6 @@ pub proof fn split_on_last(scores: [Int], labels: Int) {
   extend_each(scores, all(others.size), :first, labels)
   unfold gaps(scores, labels)
   unfold gaps(others, labels)
-  unfold gaps(others, labels - 1)
 }
 
 proof fn extend_one(scores: [Int], labeling: [Group], group: Group) {
@@ -66,10 +65,6 @@ proof fn extend_each(scores: [Int], listed: [List<Group>], last: Group, labels: 
   }
 }
 
-proof fn count_after_shift(a: [Int], shift: Int, x: Int) {
-  claim a.map(gap => gap + shift).count_of(x) == a.count_of(x - shift)
-}
-
 pub proof fn count_by_last(scores: [Int], labels: Int, gap: Int) {
   require scores.size > 0
 
@@ -79,7 +74,6 @@ pub proof fn count_by_last(scores: [Int], labels: Int, gap: Int) {
       + gaps(others, labels - 1).count_of(gap - scores[scores.size - 1])
 
   split_on_last(scores, labels)
-  count_after_shift(gaps(others, labels - 1), scores[scores.size - 1], gap)
 }
 
 proof fn count_by_anyone(scores: [Int], at: Int, labels: Int, gap: Int) {
@@ -96,7 +90,6 @@ proof fn count_by_anyone(scores: [Int], at: Int, labels: Int, gap: Int) {
     count_by_anyone(others, at, labels - 1, gap - last)
     count_by_last(rest, labels, gap)
     count_by_last(rest, labels - 1, gap - scores[at])
-    prove rest[..rest.size - 1] == others.without(at)
   }
 }
 
@@ -106,10 +99,8 @@ proof fn count_ignores_order(a: [Int], b: [Int], labels: Int, gap: Int) {
   claim gaps(a, labels).count_of(gap) == gaps(b, labels).count_of(gap)
 
   if a.last() is some(last) {
-    prove b.has(last)
     if b.find_where(score => score == last) is some(at) {
       others = a[..a.size - 1]
-      prove is_permutation(others, b.without(at))
       count_by_last(a, labels, gap)
       count_by_anyone(b, at, labels, gap)
       count_ignores_order(others, b.without(at), labels, gap)
@@ -138,8 +129,6 @@ pub proof fn one_way_to_label_all_alike(scores: [Int], labels: Int) {
     split_on_last(scores, labels)
     one_way_to_label_all_alike(scores[..scores.size - 1], labels)
     one_way_to_label_all_alike(scores[..scores.size - 1], labels - 1)
-  } else {
-    nobody_has_no_gap(labels)
   }
 }
 
@@ -149,10 +138,7 @@ pub proof fn zero_scores_have_no_gap(scores: [Int], labels: Int) {
   claim every gap in gaps(scores, labels) { gap == 0 }
 
   if scores.size > 0 {
-    split_on_last(scores, labels)
     zero_scores_have_no_gap(scores[..scores.size - 1], labels)
     zero_scores_have_no_gap(scores[..scores.size - 1], labels - 1)
-  } else {
-    nobody_has_no_gap(labels)
   }
 }

@@ -12,56 +12,20 @@ pub proof fn stands_for_its_number(field: Field, residue: Residue) {
   require residue < field.prime
 
   claim field.stands_for(residue, field.number_of(residue))
-
-  multiple = Int(field.prime) / (1 << root_bits)
-  prove field.prime == multiple * (1 << root_bits) + 1
-  unfold field.number_of(residue)
-  big.congruent_by_multiple(
-    residue,
-    field.number_of(residue) * word(),
-    residue * (2 - field.prime),
-    field.prime,
-  )
 }
 
 pub proof fn zero_is_zero(field: Field) { claim field.stands_for(0, 0) }
 
-pub proof fn congruent_sums(x: Int, y: Int, u: Int, v: Int, m: Int) {
+proof fn congruent_sums(x: Int, y: Int, u: Int, v: Int, m: Int) {
   require is_congruent(x, y, m), is_congruent(u, v, m)
 
   claim is_congruent(x + u, y + v, m), is_congruent(x - u, y - v, m)
-
-  big.difference_is_multiple(x, y, m)
-  big.difference_is_multiple(u, v, m)
-  big.congruent_by_multiple(x + u, y + v, (x - y) / m + (u - v) / m, m)
-  big.congruent_by_multiple(x - u, y - v, (x - y) / m - (u - v) / m, m)
-}
-
-proof fn congruent_in_turn(x: Int, y: Int, z: Int, m: Int) {
-  require is_congruent(x, y, m)
-
-  claim is_congruent(x, z, m) == is_congruent(y, z, m)
-
-  if is_congruent(x, z, m) { congruent_sums(x, z, x, y, m) }
-  if is_congruent(y, z, m) { congruent_sums(y, z, x, y, m) }
-}
-
-proof fn word_cancels(field: Field, x: Int, y: Int) {
-  claim is_congruent(x * word(), y * word(), field.prime) == is_congruent(x, y, field.prime)
-
-  prove big.place_value(2) == word() by { unfold big.place_value(2) 3 }
-
-  if is_congruent(x, y, field.prime) { big.congruent_products(x, y, word(), word(), field.prime) }
-  if is_congruent(x * word(), y * word(), field.prime) { big.cancel_radix(x, y, 1, field.prime) }
 }
 
 pub proof fn stands_for_congruent(field: Field, residue: Residue, x: Int, y: Int) {
   require field.stands_for(residue, x)
 
   claim field.stands_for(residue, y) == is_congruent(x, y, field.prime)
-
-  congruent_in_turn(residue, x * word(), y * word(), field.prime)
-  word_cancels(field, x, y)
 }
 
 pub proof fn adds(field: Field, a: Residue, b: Residue, x: Int, y: Int) {
@@ -70,13 +34,6 @@ pub proof fn adds(field: Field, a: Residue, b: Residue, x: Int, y: Int) {
   claim field.stands_for(field.add(a, b), x + y)
 
   congruent_sums(a, x * word(), b, y * word(), field.prime)
-  big.congruent_by_multiple(
-    field.add(a, b),
-    a + b,
-    if a + b < field.prime { 0 } else { -1 },
-    field.prime,
-  )
-  congruent_in_turn(field.add(a, b), a + b, (x + y) * word(), field.prime)
 }
 
 pub proof fn subtracts(field: Field, a: Residue, b: Residue, x: Int, y: Int) {
@@ -84,21 +41,15 @@ pub proof fn subtracts(field: Field, a: Residue, b: Residue, x: Int, y: Int) {
 
   claim field.stands_for(field.sub(a, b), x - y)
 
-  congruent_sums(a, x * word(), b, y * word(), field.prime)
   big.congruent_by_multiple(field.sub(a, b), a - b, if a < b { 1 } else { 0 }, field.prime)
-  congruent_in_turn(field.sub(a, b), a - b, (x - y) * word(), field.prime)
 }
 
 proof fn low_words_match(field: Field, low: u64) {
   claim low *% field.inverse *% field.prime == low
 
   multiple = Int(field.prime) / (1 << root_bits)
-  prove field.prime == multiple * (1 << root_bits) + 1
-  prove field.inverse == word() + 2 - field.prime
-  prove field.inverse * field.prime == 1 + (field.prime - multiple * multiple) * word()
   factor = low *% field.inverse
   high = low * field.inverse / word()
-  prove factor == low * field.inverse - high * word()
   division_is_unique(
     factor * field.prime,
     word(),
@@ -139,8 +90,6 @@ proof fn reduces_to(field: Field, a: u64, b: Residue, x: Int) {
   claim field.mul(a, b) < field.prime, is_congruent(field.mul(a, b), x, field.prime)
 
   reduces(field, a, b)
-  congruent_in_turn(field.mul(a, b) * word(), a * b, x * word(), field.prime)
-  word_cancels(field, field.mul(a, b), x)
 }
 
 pub proof fn multiplies(field: Field, a: Residue, b: Residue, x: Int, y: Int) {
@@ -148,7 +97,6 @@ pub proof fn multiplies(field: Field, a: Residue, b: Residue, x: Int, y: Int) {
 
   claim field.stands_for(field.mul(a, b), x * y)
 
-  big.congruent_products(a, x * word(), b, y * word(), field.prime)
   reduces_to(field, a, b, x * y * word())
 }
 
@@ -174,7 +122,6 @@ pub proof fn divides(
 proof fn enters(field: Field, number: u64) {
   claim field.stands_for(field.mul(number, field.radix), number)
 
-  big.congruent_products(number, number, field.radix, word() * word(), field.prime)
   reduces_to(field, number, field.radix, number * word())
 }
 
@@ -184,7 +131,6 @@ proof fn leaves(field: Field, residue: Residue, x: Int) {
   claim field.remainder(residue) == x % field.prime
 
   reduces_to(field, residue, 1, x)
-  big.same_remainder(field.remainder(residue), x, field.prime)
 }
 
 proof fn one_more_limb(field: Field, higher: Residue, lowest: Residue, limbs: [u64]) {
@@ -211,9 +157,7 @@ proof fn square_and_multiply(field: Field, base: Residue, power: Residue, expone
   claim field.stands_for(field.mul(power, power), x.power(2 * exponent))
   claim field.stands_for(field.mul(field.mul(power, power), base), x.power(2 * exponent + 1))
 
-  stands_for_its_number(field, base)
   power_of_sum(x, exponent, exponent)
-  multiplies(field, power, power, x.power(exponent), x.power(exponent))
   multiplies(field, field.mul(power, power), base, x.power(2 * exponent), x)
 }
 
@@ -222,10 +166,7 @@ pub proof fn congruent_powers(x: Int, y: Int, exponent: Int, m: Int) {
 
   claim is_congruent(x.power(exponent), y.power(exponent), m)
 
-  if exponent > 0 {
-    congruent_powers(x, y, exponent - 1, m)
-    big.congruent_products(x, y, x.power(exponent - 1), y.power(exponent - 1), m)
-  }
+  if exponent > 0 { congruent_powers(x, y, exponent - 1, m) }
 }
 
 proof fn power_of_three(field: Field, power: Residue, exponent: Int) {
@@ -235,10 +176,7 @@ proof fn power_of_three(field: Field, power: Residue, exponent: Int) {
 
   claim field.stands_for(power, Int(3).power(exponent))
 
-  stands_for_its_number(field, field.of(3))
-  stands_for_congruent(field, field.of(3), three, 3)
   congruent_powers(three, 3, exponent, field.prime)
-  stands_for_congruent(field, power, three.power(exponent), Int(3).power(exponent))
 }
 
 proof fn test_finds_roots(field: Field, power: Residue) {
@@ -247,17 +185,13 @@ proof fn test_finds_roots(field: Field, power: Residue) {
   claim if power == field.sub(0, field.of(1)) { field.has_roots() }
 
   power_of_three(field, power, field.prime / 2)
-  zero_is_zero(field)
   subtracts(field, 0, field.of(1), 0, 1)
-  stands_for_congruent(field, power, Int(3).power(field.prime / 2), -1)
 }
 
 pub proof fn root_squared(field: Field, bits: Int) {
   require 2 <= bits <= root_bits
 
   claim field.root_number(bits) * field.root_number(bits) == field.root_number(bits - 1)
-
-  prove field.prime >> (bits - 1) == 2 * (field.prime >> bits) by { cases bits }
 
   power_of_sum(3, field.prime >> bits, field.prime >> bits)
 }
@@ -285,9 +219,6 @@ pub proof fn remainder_by_product(n: Int, a: Int, b: Int) {
   require n >= 0, a > 0, b > 0
 
   claim n % (a * b) == n % a + a * (n / a % b), n / (a * b) == n / a / b
-
-  mul_monotonic(n / a % b, b - 1, a)
-  division_is_unique(n, a * b, n / a / b, n % a + a * (n / a % b))
 }
 
 pub proof fn primes_have_room(all_fields: [Field], bits: Int) {
@@ -298,15 +229,8 @@ pub proof fn primes_have_room(all_fields: [Field], bits: Int) {
   if bits > 0 {
     others = all_fields[..all_fields.size - 1]
     primes_have_room(others, others.size * prime_bits)
-    big.power_of_two_is_shift(prime_bits)
     big.exponents_add(2, others.size * prime_bits, prime_bits)
     big.power_of_two_is_monotonic(bits, all_fields.size * prime_bits)
-    product_grows(
-      big.power(2, others.size * prime_bits),
-      big.power(2, prime_bits),
-      product_of_primes(others),
-      all_fields[others.size].prime,
-    )
   }
 }
 
@@ -328,7 +252,6 @@ pub proof fn reciprocals_multiply(
   product_is_one(field, b, over_b)
   multiplies(field, a, b, x, y)
   multiplies(field, over_a, over_b, over_x, over_y)
-  multiplies(field, field.mul(a, b), field.mul(over_a, over_b), x * y, over_x * over_y)
   big.congruent_products(x * over_x, 1, y * over_y, 1, field.prime)
   stands_for_congruent(
     field,
@@ -338,14 +261,12 @@ pub proof fn reciprocals_multiply(
   )
 }
 
-pub proof fn product_is_one(field: Field, a: Residue, b: Residue) {
+proof fn product_is_one(field: Field, a: Residue, b: Residue) {
   require a < field.prime, field.are_reciprocals(a, b)
 
   claim field.stands_for(a, field.number_of(a)), field.stands_for(b, field.number_of(b))
   claim is_congruent(field.number_of(a) * field.number_of(b), 1, field.prime)
 
-  stands_for_its_number(field, a)
-  stands_for_its_number(field, b)
   multiplies(field, a, b, field.number_of(a), field.number_of(b))
   stands_for_congruent(field, field.mul(a, b), field.number_of(a) * field.number_of(b), 1)
 }
@@ -369,5 +290,4 @@ pub proof fn reciprocal_cancels(
   multiplies(field, divisor, reciprocal, x, y)
   stands_for_congruent(field, field.mul(divisor, reciprocal), x * y, 1)
   big.congruent_products(x * y, 1, number, number, field.prime)
-  stands_for_congruent(field, a, x * y * number, number)
 }

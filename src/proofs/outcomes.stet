@@ -1,20 +1,9 @@
 part of outcomes
 
-pub proof fn count_after_shift(a: [Int], shift: Int, x: Int) {
-  claim a.map(outcome => outcome + shift).count_of(x) == a.count_of(x - shift)
-}
-
 proof fn count_in_sums(a: [Int], b: [Int], x: Int) {
   claim sums(a, b).count_of(x) == b.sum(y => a.count_of(x - y))
 
-  if b.last() is some(last) {
-    count_in_sums(a, b[..b.size - 1], x)
-    count_after_shift(a, last, x)
-  }
-}
-
-proof fn count_as_sum(a: [Int], y: Int, total: Int) {
-  claim a.count_of(total - y) == a.sum(x => if x + y == total { 1 } else { 0 })
+  if b.last() is some(last) { count_in_sums(a, b[..b.size - 1], x) }
 }
 
 pub proof fn zero_adds_nothing(a: [Int]) {
@@ -26,18 +15,6 @@ proof fn count_commutes(a: [Int], b: [Int], total: Int) {
   claim sums(a, b).count_of(total) == sums(b, a).count_of(total)
 
   count_in_sums(a, b, total)
-  count_in_sums(b, a, total)
-  prove every x in a {
-    b.count_of(total - x) == b.sum(y => if x + y == total { 1 } else { 0 })
-  } by {
-    count_as_sum(b, x, total)
-  }
-
-  prove every y in b {
-    a.count_of(total - y) == a.sum(x => if x + y == total { 1 } else { 0 })
-  } by {
-    count_as_sum(a, y, total)
-  }
 
   sum_by_rows_or_columns(
     a,
@@ -48,23 +25,9 @@ proof fn count_commutes(a: [Int], b: [Int], total: Int) {
   )
 }
 
-pub proof fn sums_commute(a: [Int], b: [Int]) {
-  claim is_permutation(sums(a, b), sums(b, a))
-
-  prove every x in sums(a, b) + sums(b, a) { sums(a, b).count_of(x) == sums(b, a).count_of(x) } by {
-    count_commutes(a, b, x)
-  }
-}
-
 proof fn count_ignores_order(a: [Int], other: [Int], b: [Int], x: Int) {
   require is_permutation(a, other)
   claim sums(a, b).count_of(x) == sums(other, b).count_of(x)
-
-  count_in_sums(a, b, x)
-  count_in_sums(other, b, x)
-  prove every y in b { a.count_of(x - y) == other.count_of(x - y) } by {
-    permutation_count_of(a, other, x - y)
-  }
 }
 
 pub proof fn sums_ignore_order(a: [Int], b: [Int], c: [Int], d: [Int]) {
@@ -75,7 +38,6 @@ pub proof fn sums_ignore_order(a: [Int], b: [Int], c: [Int], d: [Int]) {
     count_ignores_order(a, c, b, x)
     count_commutes(c, b, x)
     count_ignores_order(b, d, c, x)
-    count_commutes(c, d, x)
   }
 }
 
@@ -106,7 +68,6 @@ pub proof fn last_two_swap(a: [Int], b: [Int], c: [Int]) {
 
   sums_associate(a, b, c)
   sums_associate(a, c, b)
-  sums_commute(b, c)
   sums_ignore_order(a, sums(b, c), a, sums(c, b))
 }
 
@@ -121,11 +82,9 @@ pub proof fn added_to_one_choice(choices: [List<Int>], at: Int, added: [Int]) {
   (others, last) = (choices[..choices.size - 1], choices[choices.size - 1])
   changed = choices.with_item_at(at, sums(choices[at], added))
   if at == others.size {
-    prove changed[..others.size] == others
     sums_associate(all_sums(others), last, added)
   } else {
     added_to_one_choice(others, at, added)
-    prove changed[..others.size] == others.with_item_at(at, sums(others[at], added))
     sums_ignore_order(all_sums(changed[..others.size]), last, sums(all_sums(others), added), last)
     last_two_swap(all_sums(others), added, last)
   }
@@ -149,8 +108,6 @@ pub proof fn all_sums_of_joined(a: [List<Int>], b: [List<Int>]) {
   if b.last() is some(last) {
     all_sums_of_joined(a, b[..b.size - 1])
     sums_associate(all_sums(a), all_sums(b[..b.size - 1]), last)
-  } else {
-    zero_adds_nothing(all_sums(a))
   }
 }
 
@@ -175,8 +132,6 @@ pub proof fn repeats_add_up(choice: [Int], times: Int, more: Int) {
   if more > 0 {
     repeats_add_up(choice, times, more - 1)
     sums_associate(repeated(choice, times), repeated(choice, more - 1), choice)
-  } else {
-    zero_adds_nothing(repeated(choice, times))
   }
 }
 
@@ -185,7 +140,6 @@ pub proof fn sums_has_each_pair(a: [Int], b: [Int], x: Int, y: Int) {
 
   claim sums(a, b).has(x + y)
 
-  unfold sums(a, b)
   if b[b.size - 1] != y { sums_has_each_pair(a, b[..b.size - 1], x, y) }
 }
 
@@ -195,11 +149,7 @@ pub proof fn zeros_only_repeat(a: [Int], zeros: [Int], observed: Int) {
   claim as_large(sums(a, zeros), observed) == as_large(a, observed) * zeros.size
   claim every x in sums(a, zeros) { a.has(x) }
 
-  unfold sums(a, zeros)
-  if zeros.size > 0 {
-    zeros_only_repeat(a, zeros[..zeros.size - 1], observed)
-    prove sums(a, zeros) == sums(a, zeros[..zeros.size - 1]) + a
-  }
+  if zeros.size > 0 { zeros_only_repeat(a, zeros[..zeros.size - 1], observed) }
 }
 
 pub proof fn observed_is_counted(list: [Int], observed: Int) {

@@ -104,10 +104,7 @@ proof fn smaller_power_divides(a: Int, b: Int) {
   claim if a <= b { b / a * a == b }
   claim if a < b { 2 * a <= b }
 
-  if 1 < a <= b {
-    smaller_power_divides(a / 2, b / 2)
-    division_is_unique(b, a, (b / 2) / (a / 2), 0)
-  }
+  if 1 < a <= b { smaller_power_divides(a / 2, b / 2) }
 }
 
 // ## The table of roots
@@ -131,12 +128,7 @@ proof fn root_with_top_bit(field: Field, block: Int, top: Int, bits: Int) {
   claim root_at(field, block + (1 << top), bits)
     == root_at(field, block, bits) * field.root_number(bits + top)
 
-  if top > 0 {
-    root_with_top_bit(field, block / 2, top - 1, bits + 1)
-    prove 1 << top == 2 * (1 << (top - 1))
-    prove (block + (1 << top)) / 2 == block / 2 + (1 << (top - 1))
-      and (block + (1 << top)) % 2 == block % 2
-  }
+  if top > 0 { root_with_top_bit(field, block / 2, top - 1, bits + 1) }
 }
 
 proof fn table_doubles(
@@ -180,10 +172,6 @@ proof fn term_halves(term: Int, half: Int, root: Int, degree: Int) {
   modular.remainder_by_product(term, half, 2)
   power_of_product(root, root, whole)
   power_of_sum(root, whole, whole)
-  unfold folded_term(term, half, root, degree)
-  unfold folded_term(term, 2 * half, root * root, degree)
-  unfold folded_term(term, 2 * half, root * root, degree + half)
-  cases term / half % 2 == 0
 }
 
 proof fn remainder_halves(terms: [Int], half: Int, root: Int, degree: Int) {
@@ -208,13 +196,6 @@ proof fn congruent_constants(terms: [Int], width: Int, x: Int, y: Int, degree: I
     others = terms[..terms.size - 1]
     congruent_constants(others, width, x, y, degree, modulus)
     modular.congruent_powers(x, y, last / width, modulus)
-    modular.congruent_sums(
-      folded(others, width, x, degree),
-      folded(others, width, y, degree),
-      folded_term(last, width, x, degree),
-      folded_term(last, width, y, degree),
-      modulus,
-    )
   }
 }
 
@@ -248,7 +229,6 @@ proof fn value_of_product(a: [Int], b: [Int], x: Int) {
 
   claim folded(sums(a, b), 1, x, 0) == folded(a, 1, x, 0) * folded(b, 1, x, 0)
 
-  unfold sums(a, b)
   if b.last() is some(last) {
     value_of_product(a, b[..b.size - 1], x)
     value_after_shift(a, last, x)
@@ -262,9 +242,6 @@ proof fn expected_in_block(field: Field, terms: [Int], width: Int, block: Int, d
 
   claim expected(field, terms, width, block * width + degree)
     == folded(terms, width, root_at(field, block, 1), degree)
-
-  index_splits(block, degree, width)
-  unfold expected(field, terms, width, block * width + degree)
 }
 
 proof fn copy_is_a_block(
@@ -287,11 +264,7 @@ proof fn copy_is_a_block(
   prove every at in start..start + width {
     field.stands_for(values[at], expected(field, terms, width, at))
   } by {
-    expected_in_block(field, terms, width, block, at - start)
     short_polynomial_is_its_remainder(terms, width, root_at(field, block, 1), at - start)
-    count_of_positive(terms, at - start)
-    modular.zero_is_zero(field)
-    prove if at < start + size { values[at] == polynomial.coefficients[at - start] }
   }
 }
 
@@ -314,7 +287,6 @@ proof fn butterfly(field: Field, terms: [Int], block: Int, half: Int, at: Int) {
   root_at_squared(field, block, 1)
   halves_have_opposite_constants(field, block)
   remainder_halves(terms, half, root, degree)
-  remainder_halves(terms, half, -root, degree)
   congruent_constants(terms, half, -root, root_at(field, 2 * block + 1, 1), degree, field.prime)
 }
 
@@ -324,9 +296,6 @@ proof fn halves_have_opposite_constants(field: Field, block: Int) {
   spec root = root_at(field, block, 2)
   claim root_at(field, 2 * block, 1) == root
   claim big.is_congruent(-root, root_at(field, 2 * block + 1, 1), field.prime)
-
-  prove root_at(field, 2 * block + 1, 1) == root * field.root_number(1)
-  big.congruent_products(field.root_number(1), -1, -root, -root, field.prime)
 }
 
 proof fn block_splits(
@@ -462,9 +431,6 @@ proof fn scaled_alike(field: Field, residue: Residue, scale: Int, x: Int, y: Int
   require big.is_congruent(x, y, field.prime), field.stands_for(residue, scale * y)
 
   claim field.stands_for(residue, scale * x)
-
-  big.congruent_products(x, y, -scale, -scale, field.prime)
-  modular.stands_for_congruent(field, residue, scale * y, scale * x)
 }
 
 proof fn pair_merges(
@@ -540,7 +506,6 @@ proof fn two_values_multiply(
   claim field.stands_for(field.mul(value, other), expected(field, sums(a, b), 1, at))
 
   value_of_product(a, b, root_at(field, at, 1))
-  prove expected(field, sums(a, b), 1, at) == expected(field, a, 1, at) * expected(field, b, 1, at)
   modular.multiplies(field, value, other, expected(field, a, 1, at), expected(field, b, 1, at))
 }
 
@@ -597,7 +562,6 @@ proof fn halves_multiply(factors: [Polynomial], half: Int) {
 
   low = factors[..half].map(factor => factor.terms.list)
   high = factors[half..].map(factor => factor.terms.list)
-  prove factors.map(factor => factor.terms.list) == low + high
   outcomes.all_sums_of_joined(low, high)
   if factors.size == 1 { outcomes.zero_adds_nothing(factors[0].terms.list) }
 }
@@ -607,11 +571,7 @@ proof fn nothing_is_raised_yet(powers: [Power], bits: Int) {
 
   claim raised_down_to(powers, bits) == [0]
 
-  if powers.size > 0 {
-    nothing_is_raised_yet(powers[..powers.size - 1], bits)
-    last_is_raised(powers, bits)
-    outcomes.zero_adds_nothing([0])
-  }
+  if powers.size > 0 { nothing_is_raised_yet(powers[..powers.size - 1], bits) }
 }
 
 proof fn last_is_raised(powers: [Power], bit: Int) {
@@ -637,7 +597,6 @@ proof fn last_has_bit_or_not(powers: [Power], bit: Int) {
     outcomes.zero_adds_nothing(last.base.terms.list)
   } else {
     prove identical(bases_with_bit(powers, bit), earlier)
-    outcomes.zero_adds_nothing(terms_of_all(earlier))
   }
 }
 
@@ -666,8 +625,6 @@ proof fn squared_and_multiplied(powers: [Power], bit: Int) {
     (a, b) = (raised_down_to(others, bit + 1), repeated(base, high))
     (c, d) = (terms_of_all(bases_with_bit(others, bit)), repeated(base, low))
     squares_regroup(raised_down_to(others, bit), a, b, c, d)
-  } else {
-    outcomes.zero_adds_nothing([0])
   }
 }
 
@@ -692,6 +649,5 @@ proof fn one_more_bit(powers: [Power], bit: Int, product: [Int], multiplier: [In
 
   before = raised_down_to(powers, bit + 1)
   squared_and_multiplied(powers, bit)
-  outcomes.sums_ignore_order(product, product, before, before)
   outcomes.sums_ignore_order(sums(product, product), multiplier, sums(before, before), multiplier)
 }

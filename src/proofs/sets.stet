@@ -14,9 +14,6 @@ proof fn actual_labels_are_listed(these: [Person], people: [Person]) {
     others = these[..these.size - 1]
     actual_labels_are_listed(others, people)
     labelings.split_on_last(scores, firsts.size)
-    prove scores[..others.size] == others.map(person => ranks.score_of(person.pay, people))
-  } else {
-    labelings.nobody_has_no_gap(0)
   }
 }
 
@@ -28,7 +25,6 @@ pub proof fn actual_gap_is_possible(all_sets: [PaySet]) {
     others = all_sets[..all_sets.size - 1]
     actual_gap_is_possible(others)
     actual_labels_are_listed(last.people, last.people)
-    one_more_set(others, last)
     outcomes.sums_has_each_pair(
       possible_gaps(others),
       last.possible_gaps(),
@@ -61,9 +57,7 @@ proof fn equal_pay_is_inert(set: PaySet, someone: Person) {
 
   claim set.is_inert()
 
-  prove every person in set.people { ranks.score_of(person.pay, set.people) == 0 } by {
-    ranks.equal_pay_has_no_gap(someone.pay, [person], set.people)
-  }
+  prove every person in set.people { ranks.score_of(person.pay, set.people) == 0 }
 
   labelings.zero_scores_have_no_gap(set.scores(), ranks.members(set.people, :first).size)
 }
@@ -85,22 +79,14 @@ proof fn any_test_splits(all_sets: [PaySet], keeps: fn(PaySet) -> Bool) {
     (kept, dropped) = (others.filter(keeps), others.filter(set => not keeps(set)))
     (a, b, c) = (possible_gaps(kept), possible_gaps(dropped), last.possible_gaps())
     any_test_splits(others, keeps)
-    prove all_sets == others + [last]
     one_more_set(others, last)
     outcomes.sums_ignore_order(possible_gaps(others), c, outcomes.sums(a, b), c)
     if keeps(last) {
-      prove all_sets.filter(keeps) == kept + [last]
-        and all_sets.filter(set => not keeps(set)) == dropped
-      one_more_set(kept, last)
       outcomes.last_two_swap(a, b, c)
     } else {
-      prove all_sets.filter(keeps) == kept
-        and all_sets.filter(set => not keeps(set)) == dropped + [last]
       one_more_set(dropped, last)
       outcomes.sums_associate(a, b, c)
     }
-  } else {
-    outcomes.zero_adds_nothing([0])
   }
 }
 
@@ -112,7 +98,6 @@ proof fn inert_sets_have_no_gap(inert: [PaySet]) {
   if inert.last() is some(last) {
     others = inert[..inert.size - 1]
     inert_sets_have_no_gap(others)
-    one_more_set(others, last)
     outcomes.zeros_only_repeat(possible_gaps(others), last.possible_gaps(), 0)
   }
 }
@@ -129,6 +114,8 @@ pub proof fn only_comparisons_matter(all_sets: [PaySet], gap: Int) {
   any_test_splits(all_sets, set => set.offers_comparison())
   inert_sets_have_no_gap(rest)
   actual_gap_is_possible(rest)
+
+  // Their actual gap is one of their possible ones, and those are all zero.
   prove rest.sum(set => set.actual_gap()) == 0
   filter_sum(all_sets, set => set.offers_comparison(), set => set.actual_gap())
   outcomes.zeros_only_repeat(possible_gaps(compared), possible_gaps(rest), gap)
@@ -142,7 +129,6 @@ proof fn no_comparison_is_inert(set: PaySet) {
 
   claim set.is_inert()
 
-  unfold set.offers_comparison()
   someone = set.people[0]
   if every person in set.people { person.group == someone.group } {
     one_group_is_inert(set, someone.group)
