@@ -112,7 +112,13 @@ fn read_row(reader: csv.Reader, positions: [Int]) -> Row {
 }
 
 // Claims name this and not `next`, which is also called for the header.
-fn next_row(edit reader: csv.Reader) -> Bool { reader.next() }
+fn next_row(edit reader: csv.Reader) -> Bool {
+  claim if succeeds {
+    csv.Reader.next.calls.size == 1 and last csv.Reader.next returned has_row and has_row == result
+  }
+
+  reader.next()
+}
 
 spec fn skips_only_blank_rows() -> Bool {
   after next_row(advanced) returned has_row {
