@@ -49,18 +49,42 @@ One large set is slower. With balanced groups, 200 people take 4 s and 400 take 
 
 ## What's proved and what's tested
 Proved, for every run that finishes:
+- Each row that the CSV reader gives, unless it's blank, becomes one person with that row's job,
+  location and pay. Their group has that row's label, even after the labels are put in order.
+- Pay and the threshold are read as exactly the numbers that were written.
 - Each person is in exactly one set, with everyone who has their job and location and nobody else.
-- Each set is compared or recorded as offering no comparison, and such a set never hides a gap.
+- Each set is compared or recorded as offering no comparison. Leaving the latter out changes neither
+  the gap nor the probability.
 - Equal pay gets equal rank, and higher pay gets a higher rank.
 - A set's gap is half the difference between the pairs of colleagues in which a group is paid more
   and those in which it's paid less. The overall gap is the sum of the sets' gaps.
-- Given one set's ranks and headcounts, its reassignments are counted exactly, for every gap.
-- A gap is flagged exactly when the counted probability is at or below the threshold.
-- The sets that contribute in each direction are put in order of their gaps.
+- The two counts behind the probability are exact, at any size. One is the number of ways to deal each
+  compared set's labels out again within that set, and the other is how many of those give a gap at
+  least as large. The probability is never zero.
+- A gap is flagged exactly when that probability is at or below the threshold that was given, and a
+  gap of zero never is.
+- The sentence about the overall gap names the group that ranks lower. Each table of contributors is
+  given only sets in which the group in its heading ranks lower, in order of their gaps.
+
+To check what the probability is claimed to be, read the claims in src/review.stet, and the
+definitions that they use in src/sets.stet, src/ranks.stet, src/labelings.stet and src/outcomes.stet.
+The lemmas in src/proofs/ needn't be read. The proofs rely on the claims of Stet's own libraries.
+
+Checked on every run, which stops without a report if a check fails:
+- Each reciprocal modulo a prime really is one. The proof of the counts rests on this check, since the
+  primes aren't proved to be prime.
+- The count is worked out with a spare prime, and isn't above the total.
 
 Only tested:
-- Passing the sets' ranks to the count, and combining their counts into the probability. That's
-  compared with trying every reassignment of up to 11 people, with a separate exact count of 400 mixed
-  sets, and with the binomial formula for 20,000 pairs. Each run also checks its arithmetic with a
-  spare prime, and stops rather than report a count that fails the check.
-- Reading the file and the threshold, matching names, and the report's words, tables and decimals.
+- That a run finishes and passes those checks, that a valid file or threshold is accepted, and what a
+  refusal says.
+- Splitting the file into rows and cells, and which spellings count as the same name. The proofs say
+  that a row's job and location are kept, but not that two spellings of one always end up in one set.
+- Putting the report together and printing it: its other words, the cells of its tables, the digits of
+  the counts, the rounded decimal, and that it claims no cause. The tables are compared with a
+  separate model on generated files.
+
+Tests also check the probability without the claims' definitions. They try every reassignment of up
+to 11 people, and test/independent.py compares the built program with exact counts of its own: for 400
+small sets, for 20,000 pairs, and for a few sets of 50 to 150, with ties, among many small ones. At
+100,000 people it checks the total exactly, and the probability only against the normal curve.

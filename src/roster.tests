@@ -70,6 +70,7 @@ test "a file that can't be used is refused" {
   expect read("job,location,group\n") fails :missing_column(:pay)
   expect read("job;location;group;pay\n") fails :missing_column(:job)
   expect refusal("job,location,group,pay,Pay\n") == "the header has more than one pay column"
+  expect refusal("note,note,{header}") == "two columns have the same name, on line 1"
   expect refusal("{header}a,b,F,1\n") == "there have to be two group labels, but every row has F"
 }
 
