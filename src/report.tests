@@ -81,6 +81,12 @@ test "six pairs that agree are flagged, and five aren't" {
   expect report_on(pairs(5)).contains("Result         Not flagged")
 }
 
+test "a character that can't be seen doesn't hide a gap" {
+  location = each("New\u{a0}York", "New York\u{200e}")
+  text = report_on("{pairs(5)}Cook,New York,F,1\nCook,{location},M,2")
+  expect text.contains("Result         Flagged")
+}
+
 test "sets beyond the top few are added up" {
   text = report_on(pairs(5), top: 2)
   expect text.contains("Job 1") and not text.contains("Job 2")

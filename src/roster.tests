@@ -45,6 +45,11 @@ test "case, outer spaces and how an accent was typed don't make a new name" {
   ]
 }
 
+test "a character that can't be seen isn't a second label" {
+  expect read("{header}a,b,F,1\na,b,F\u{200e},2") fails :one_label(_)
+  expect refusal("{header}a,b,F,1\na,b,\u{200b},2") == "line 3: group is blank"
+}
+
 test "only rows with nothing in them are skipped" {
   expect read("{header}a,b,F,1\n\n,,,\na,b,M,0\n").people.size == 2
   expect refusal("id,{header}7,,,,\n") == "line 2: job is blank"
