@@ -50,6 +50,45 @@ test "a character that can't be seen isn't a second label" {
   expect refusal("{header}a,b,F,1\na,b,\u{200b},2") == "line 3: group is blank"
 }
 
+// Each of these looks like nothing, or like a gap between two words.
+const unseen: List<Text> = [
+  "",
+  "\u{ad}",
+  "\u{61c}",
+  "\u{200b}",
+  "\u{200c}",
+  "\u{200d}",
+  "\u{200e}",
+  "\u{200f}",
+  "\u{202a}",
+  "\u{2060}",
+  "\u{fe0f}",
+  "\u{feff}",
+]
+
+const spaces: List<Text> = [" ", "  ", "\t", "\u{a0}", "\u{202f}", "\u{3000}"]
+
+data Disguise { space: u8, mark: u8, position: u8 }
+
+fn Disguise.of(self, name: Str) -> Text {
+  at = Int(@position) % (name.size + 1)
+  marked = "{name[..at]}{unseen[Int(@mark) % unseen.size]}{name[at..]}"
+  marked.replace(" ", spaces[Int(@space) % spaces.size])
+}
+
+test "a file is read as it looks" (
+  column: Disguise,
+  job: Disguise,
+  location: Disguise,
+  label: Disguise,
+) {
+  others = "Head cook,New York,Group A,1\nHead cook,New York,Group B,2\n"
+  columns = Column.all.map(each => column.of(each.name)).join(",")
+  row = "{job.of("Head cook ")},{location.of(" New York")},{label.of("Group A")},3"
+  expect read("{columns}\n{others}{row}") == read("{header}{others}Head cook,New York,Group A,3")
+  expect read("{header}{others}{job.of(" ")},New York,Group A,3") fails :blank_cell(4, :job)
+}
+
 test "only rows with nothing in them are skipped" {
   expect read("{header}a,b,F,1\n\n,,,\na,b,M,0\n").people.size == 2
   expect refusal("id,{header}7,,,,\n") == "line 2: job is blank"
