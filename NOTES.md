@@ -8,7 +8,9 @@
   group as the one that's expected to be paid less.
 - **Does a probability equal to the threshold meet it?** Yes.
 - **Are "Nurse" and "nurse " the same job?** Yes. Jobs, locations and labels are compared without
-  their case or the spaces around them, so codes that differ only in case have to be renamed.
+  their case, the spaces around them or invisible characters, and any run of spaces counts
+  as one. So codes that differ only in case have to be renamed. Accents and full-width letters do
+  count, and so does the Turkish dotted or dotless i: "İzmir" and "izmir" are two locations.
 
 ## Rules that must always hold
 1. A label is only ever reassigned among people in the same job and location.

@@ -42,7 +42,23 @@ pub fn Problem.message(self) -> Text {
 // What one row of the file says, as it's spelled there.
 data Row { job: Text, location: Text, label: Text, pay: Fraction }
 
-spec fn is_same_name(a: Str, b: Str) -> Bool { unicode.name_key(a) == unicode.name_key(b) }
+// Two spellings are one name if they have the same key. Besides case, it leaves out what an analyst
+// can't see in the file: invisible characters, and which spaces are between the words.
+fn name_key(name: Str) -> Text {
+  var visible = ""
+  for char in name.chars {
+    if not is_invisible(char) { visible.push_char(char) }
+  }
+
+  unicode.name_key(unicode.words(visible).join(" "))
+}
+
+// Tag characters are kept, since they're all that tells England's flag from Scotland's.
+fn is_invisible(char: Char) -> Bool {
+  unicode.is_default_ignorable(char) and char is not '\u{e0020}'..='\u{e007f}'
+}
+
+spec fn is_same_name(a: Str, b: Str) -> Bool { name_key(a) == name_key(b) }
 
 // There's one person for each row, whose group is shown by the label on that row.
 spec fn Roster.matches(self, rows: [Row?]) -> Bool {
@@ -63,16 +79,16 @@ spec fn rows_read() -> [Row?] { read_row.calls.map(call => call.result) }
 
 // Keeps the first spelling of each name, so that "Nurse" and "NURSE" become the same text.
 type Spellings { by_key: Map<Text, Text> = Map() }
-  claim every key, spelling in @by_key { unicode.name_key(spelling) == key }
+  claim every key, spelling in @by_key { name_key(spelling) == key }
 
 fn Spellings.unify(edit self, name: Str) -> Text {
   claim is_same_name(result, name)
 
-  @by_key.get_or_insert(unicode.name_key(name), name)
+  @by_key.get_or_insert(name_key(name), name)
 }
 
 spec fn is_column(header: [Text], at: Int, column: Column) -> Bool {
-  header.get(at) is some(name) and unicode.name_key(name) == column.name
+  header.get(at) is some(name) and name_key(name) == column.name
 }
 
 spec fn are_columns(header: [Text], positions: [Int]) -> Bool {
@@ -83,7 +99,7 @@ spec fn are_columns(header: [Text], positions: [Int]) -> Bool {
 fn find_column(header: [Text], column: Column) -> Int {
   claim if succeeds { is_column(header, result, column) }
 
-  names = header.map(name => unicode.name_key(name))
+  names = header.map(name => name_key(name))
   if names.count(name => name == column.name) > 1 { fail Problem.repeated_column(column) }
   names.find_where(name => name == column.name) else fail Problem.missing_column(column)
 }
@@ -91,7 +107,7 @@ fn find_column(header: [Text], column: Column) -> Int {
 // `positions` says where each Column is in the reader's row.
 fn cell(reader: csv.Reader, positions: [Int], column: Column) -> Str {
   text = unicode.trim(reader.row[positions[Int(column)]])
-  if text.is_empty() { fail Problem.blank_cell(reader.line, column) }
+  if name_key(text).is_empty() { fail Problem.blank_cell(reader.line, column) }
   text
 }
 
@@ -186,7 +202,7 @@ pub fn read(contents: [u8]) -> Roster fails Problem {
   var roster = read_rows(text) catch csv.ParseError(error) { fail Problem.bad_csv(error) }
 
   // The order of the rows mustn't decide which group the report is worded for.
-  if unicode.name_key(roster.labels[1]) < unicode.name_key(roster.labels[0]) {
+  if name_key(roster.labels[1]) < name_key(roster.labels[0]) {
     roster.labels.reverse()
     for edit person in roster.people { person.group = person.group.other() }
   }

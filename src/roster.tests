@@ -89,6 +89,14 @@ test "a file is read as it looks" (
   expect read("{header}{others}{job.of(" ")},New York,Group A,3") fails :blank_cell(4, :job)
 }
 
+test "names that look different stay apart" {
+  england = "\u{1f3f4}\u{e0067}\u{e0062}\u{e0065}\u{e006e}\u{e0067}\u{e007f}"
+  scotland = "\u{1f3f4}\u{e0067}\u{e0062}\u{e0073}\u{e0063}\u{e0074}\u{e007f}"
+  (one, other) = each(("Site 1 1", "Site 11"), ("A-1", "A1"), (england, scotland))
+  roster = read("{header}Cook,{one},F,1\nCook,{other},M,2")
+  expect roster.people[0].location == one and roster.people[1].location == other
+}
+
 test "only rows with nothing in them are skipped" {
   expect read("{header}a,b,F,1\n\n,,,\na,b,M,0\n").people.size == 2
   expect refusal("id,{header}7,,,,\n") == "line 2: job is blank"
