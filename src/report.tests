@@ -103,6 +103,11 @@ test "names can't add lines or terminal codes to the report" {
   expect text.count("\nResult") == 1 and not text.contains("\u{1b}")
 }
 
+test "a label with a direction mark is shown the same way throughout" {
+  mark = each("\u{200e}", "\u{200f}", "\u{61c}")
+  expect report_on("Cook,Rio,F{mark},1\nCook,Rio,M,2") == report_on("Cook,Rio,F,1\nCook,Rio,M,2")
+}
+
 // The cases aren't in alphabetical order, and there are few, so that ties and large sets are
 // common.
 type Job = nurse | cook | pilot
