@@ -1,5 +1,4 @@
 // Writes a review for people to read. It describes ranks, and never says why they differ.
-import printf
 import unicode
 import ./numbers
 import ./people { Group }
@@ -122,12 +121,13 @@ fn set_cells(set: PaySet) -> List<Text> {
   [set.job, set.location, "{set.headcount(:first)}", "{set.headcount(:second)}"]
 }
 
-fn contributor_table(roster: Roster, ranked: [Compared], group: Group, top: Top) -> Text {
-  claim result.starts_with(
-    "Sets where {printf.replace_control_chars(roster.label(group))} ranks lower, "
-  )
+// Returns a name as a table's cell would show it, with nothing that could act on a terminal.
+fn printable(name: Str) -> Text { unicode.format_table([[name]], []).trim_end() }
 
-  label = printf.replace_control_chars(roster.label(group))
+fn contributor_table(roster: Roster, ranked: [Compared], group: Group, top: Top) -> Text {
+  claim result.starts_with("Sets where {printable(roster.label(group))} ranks lower, ")
+
+  label = printable(roster.label(group))
   var rows: List<List<Text>> = [set_headings(roster) + ["{label} rank sum", "Expected", "Gap"]]
   for each in ranked[..min(top, ranked.size)] {
     expected = each.set.headcount(group) * (each.set.people.size + 1)
