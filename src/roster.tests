@@ -102,6 +102,16 @@ test "only rows with nothing in them are skipped" {
   expect refusal("id,{header}7,,,,\n") == "line 2: job is blank"
 }
 
+test "ignored columns may share a name" {
+  expect refusal("note,note,{header}x,y,a,b,F,1\nx,y,a,b,M,2") == "accepted"
+}
+
+test "a blank row is skipped, wherever it is and however many cells it has" {
+  rows = "a,b,F,1\na,b,M,2\n"
+  expect refusal(each("{header}{rows}  \n", "{header},,\n{rows}", ",,,\n{header}{rows}"))
+    == "accepted"
+}
+
 test "a row that can't be used is refused by its line" {
   start = "{header}a,b,F,1\na,b,M,2\n"
   expect refusal("{start}a, ,F,3") == "line 4: location is blank"
@@ -122,7 +132,6 @@ test "a file that can't be used is refused" {
   expect read("job,location,group\n") fails :missing_column(:pay)
   expect read("job;location;group;pay\n") fails :missing_column(:job)
   expect refusal("job,location,group,pay,Pay\n") == "the header has more than one pay column"
-  expect refusal("note,note,{header}") == "two columns have the same name, on line 1"
   expect refusal("{header}a,b,F,1\n") == "there have to be two group labels, but every row has F"
 }
 
