@@ -112,6 +112,30 @@ test "a blank row is skipped, wherever it is and however many cells it has" {
     == "accepted"
 }
 
+type Clutter =
+  | column(position: u8, is_named: Bool)
+  | blank_row(position: u8, commas: u8, has_spaces: Bool)
+
+test "other columns and blank rows never change what's read" (clutter: List<Clutter>) {
+  plain = "{header}Cook,Rio,F,1\nNurse,Oslo,M,2"
+  var rows = csv.rows(plain, ',')
+  for item in clutter {
+    :column(position, is_named) = item else continue
+    for edit row in rows {
+      row.insert(Int(position) % (row.size + 1), if is_named { "note" } else { "" })
+    }
+  }
+
+  var lines = rows.map(row => row.join(","))
+  for item in clutter {
+    :blank_row(position, commas, has_spaces) = item else continue
+    blank = if has_spaces { " " } else { "" }
+    lines.insert(Int(position) % (lines.size + 1), blank + ",{blank}".repeat(commas % 8))
+  }
+
+  expect read(lines.join("\n")) == read(plain)
+}
+
 test "a row that can't be used is refused by its line" {
   start = "{header}a,b,F,1\na,b,M,2\n"
   expect refusal("{start}a, ,F,3") == "line 4: location is blank"
