@@ -26,7 +26,8 @@
 - A blank cell in one of the four columns, or pay with a sign, a currency or a comma, refuses the
   whole file. Pay of zero is accepted, and a row with nothing in any cell is skipped.
 - A file with no people, or with only one label, is refused.
-- A header that repeats a name exactly is refused, even if those columns would be ignored.
+- The header is the first row that isn't blank. It's refused if it repeats one of the four columns, and
+  so is a later row that isn't blank and has another number of cells.
 - Column names may be in any case and order. A job, location or label is shown as it's first spelled.
 - Sets that offer no comparison aren't in the counts of reassignments, since they'd multiply both by
   the same number. If no set offers one, there's no probability and nothing is flagged.

@@ -91,11 +91,6 @@ spec fn is_column(header: [Text], at: Int, column: Column) -> Bool {
   header.get(at) is some(name) and name_key(name) == column.name
 }
 
-spec fn are_columns(header: [Text], positions: [Int]) -> Bool {
-  positions.size == Column.all.size
-    and every column: Column { is_column(header, positions[Int(column)], column) }
-}
-
 fn find_column(header: [Text], column: Column) -> Int {
   claim if succeeds { is_column(header, result, column) }
 
@@ -104,42 +99,50 @@ fn find_column(header: [Text], column: Column) -> Int {
   names.find_where(name => name == column.name) else fail Problem.missing_column(column)
 }
 
-// `positions` says where each Column is in the reader's row.
-fn cell(reader: csv.Reader, positions: [Int], column: Column) -> Str {
-  text = unicode.trim(reader.row[positions[Int(column)]])
+// `positions` says where each Column is among the names.
+type Header { names: List<Text>, positions: List<Int> }
+  claim @positions.size == Column.all.size
+  claim every column: Column { is_column(@names, @positions[Int(column)], column) }
+
+fn read_header(reader: csv.Reader) -> Header {
+  claim if succeeds { result.names == reader.row }
+
+  Header { names: reader.row, positions: Column.all.map(column => find_column(reader.row, column)) }
+}
+
+fn cell(reader: csv.Reader, header: Header, column: Column) -> Str {
+  text = unicode.trim(reader.row[header.positions[Int(column)]])
   if name_key(text).is_empty() { fail Problem.blank_cell(reader.line, column) }
   text
 }
 
-fn read_row(reader: csv.Reader, positions: [Int]) -> Row {
-  proved require are_columns(reader.names, positions)
+fn read_row(reader: csv.Reader, header: Header) -> Row {
+  // Otherwise a pay of 52,000 with no quotes would be read as 52.
+  claim if succeeds { reader.row.size == header.names.size }
   claim if succeeds {
-    result.job == unicode.trim(reader.row[positions[Int(Column.job)]])
-      and result.location == unicode.trim(reader.row[positions[Int(Column.location)]])
-      and result.label == unicode.trim(reader.row[positions[Int(Column.group)]])
-      and fraction.read_decimal(unicode.trim(reader.row[positions[Int(Column.pay)]])) == result.pay
+    result.job == unicode.trim(reader.row[header.positions[Int(Column.job)]])
+      and result.location == unicode.trim(reader.row[header.positions[Int(Column.location)]])
+      and result.label == unicode.trim(reader.row[header.positions[Int(Column.group)]])
+      and fraction.read_decimal(unicode.trim(reader.row[header.positions[Int(Column.pay)]]))
+        == result.pay
   }
 
-  job = cell(reader, positions, :job)
-  location = cell(reader, positions, :location)
-  label = cell(reader, positions, :group)
-  pay = fraction.read_decimal(cell(reader, positions, :pay)) else fail Problem.bad_pay(reader.line)
+  if reader.row.size != header.names.size {
+    fail csv.ParseError { line: reader.line, kind: :wrong_cell_count }
+  }
+
+  job = cell(reader, header, :job)
+  location = cell(reader, header, :location)
+  label = cell(reader, header, :group)
+  pay = fraction.read_decimal(cell(reader, header, :pay)) else fail Problem.bad_pay(reader.line)
   Row { job, location, label, pay }
 }
 
-// Claims name this and not `next`, which is also called for the header.
-fn next_row(edit reader: csv.Reader) -> Bool {
-  claim if succeeds {
-    csv.Reader.next.calls.size == 1 and last csv.Reader.next returned has_row and has_row == result
-  }
-
-  reader.next()
-}
-
 spec fn skips_only_blank_rows() -> Bool {
-  after next_row(advanced) returned has_row {
+  after csv.Reader.next(advanced) returned has_row {
     not has_row
       or advanced.row.all(value => value.is_blank())
+      or (any read_header(given) returned _ { given.line == advanced.line })
       or any read_row(given, _) returned _ {
         given.line == advanced.line and given.row == advanced.row
       }
@@ -152,14 +155,17 @@ fn read_rows(text: Str) -> Roster {
   }
 
   // It reads to the end of the file, and leaves nobody out.
-  claim if succeeds { last next_row returned false and skips_only_blank_rows() }
+  claim if succeeds {
+    last csv.Reader.next returned false and skips_only_blank_rows()
+  }
 
-  var reader = csv.named_reader(text, ',')
-  positions = Column.all.map(column => find_column(reader.names, column))
+  claim read_header.calls.size <= 1
+
+  var reader = csv.reader(text, ','), found_header: Header? = none
   var jobs = Spellings {}, locations = Spellings {}, spellings = Spellings {}
   var labels = List<Text>(), people = List<Person>()
-  while next_row(edit reader) {
-    invariant skips_only_blank_rows()
+  while reader.next() {
+    invariant skips_only_blank_rows(), read_header.calls.size == Int(found_header is not none)
     invariant labels.size <= 2,
       labels.size < 2 or labels[0] != labels[1],
       people.size == rows_read().size
@@ -171,7 +177,12 @@ fn read_rows(text: Str) -> Roster {
     // A spreadsheet exports an empty row as a line of commas.
     if reader.row.all(value => value.is_blank()) { continue }
 
-    row = read_row(reader, positions)
+    header = found_header else {
+      found_header = read_header(reader)
+      continue
+    }
+
+    row = read_row(reader, header)
     job = jobs.unify(row.job)
     location = locations.unify(row.location)
     label = spellings.unify(row.label)
@@ -198,7 +209,6 @@ pub fn read(contents: [u8]) -> Roster fails Problem {
   }
 
   text = contents.utf8() else fail Problem.not_utf8
-  if text.is_blank() { fail Problem.no_rows }
   var roster = read_rows(text) catch csv.ParseError(error) { fail Problem.bad_csv(error) }
 
   // The order of the rows mustn't decide which group the report is worded for.

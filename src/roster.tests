@@ -151,11 +151,12 @@ test "a row that can't be used is refused by its line" {
 }
 
 test "a file that can't be used is refused" {
-  expect read(each("", header)) fails :no_rows
+  expect read(each("", " ", ",,,", header)) fails :no_rows
   expect read([0xff, 0xfe]) fails :not_utf8
   expect read("job,location,group\n") fails :missing_column(:pay)
   expect read("job;location;group;pay\n") fails :missing_column(:job)
-  expect refusal("job,location,group,pay,Pay\n") == "the header has more than one pay column"
+  expect refusal("job,location,group,pay,{each("pay", "Pay")}\n")
+    == "the header has more than one pay column"
   expect refusal("{header}a,b,F,1\n") == "there have to be two group labels, but every row has F"
 }
 
