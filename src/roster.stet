@@ -66,6 +66,16 @@ spec fn Roster.matches(self, rows: [Row?]) -> Bool {
     and every at, person in @people { is_from(rows[at], person, @label(person.group)) }
 }
 
+// No set or group is split in two by how its name was spelled.
+spec fn Roster.has_one_spelling_each(self) -> Bool {
+  not is_same_name(@labels[0], @labels[1]) and every a in @people {
+    every b in @people {
+      is_same_name(a.job, b.job) == (a.job == b.job)
+        and is_same_name(a.location, b.location) == (a.location == b.location)
+    }
+  }
+}
+
 spec fn is_from(found: Row?, person: Person, label: Str) -> Bool {
   found is some(row)
     and is_same_name(label, row.label)
@@ -81,8 +91,13 @@ spec fn rows_read() -> [Row?] { read_row.calls.map(call => call.result) }
 type Spellings { by_key: Map<Text, Text> = Map() }
   claim every key, spelling in @by_key { name_key(spelling) == key }
 
+spec fn Spellings.keeps(self, name: Str) -> Bool {
+  @by_key.get(name_key(name)) is some(kept) and kept == name
+}
+
 fn Spellings.unify(edit self, name: Str) -> Text {
-  claim is_same_name(result, name)
+  claim is_same_name(result, name), @keeps(result)
+  claim every key, spelling in old @by_key { @by_key.get(key) == spelling }
 
   @by_key.get_or_insert(name_key(name), name)
 }
@@ -151,10 +166,9 @@ spec fn skips_only_blank_rows() -> Bool {
 
 fn read_rows(text: Str) -> Roster {
   claim if succeeds {
-    result.matches(rows_read()) and result.labels[0] != result.labels[1]
+    result.matches(rows_read()) and result.has_one_spelling_each()
   }
 
-  // It reads to the end of the file, and leaves nobody out.
   claim if succeeds {
     last csv.Reader.next returned false and skips_only_blank_rows()
   }
@@ -173,6 +187,9 @@ fn read_rows(text: Str) -> Roster {
       Int(person.group) < labels.size
         and is_from(rows_read()[at], person, labels[Int(person.group)])
     }
+
+    invariant every label in labels { spellings.keeps(label) }
+    invariant every person in people { jobs.keeps(person.job) and locations.keeps(person.location) }
 
     // A spreadsheet exports an empty row as a line of commas.
     if reader.row.all(value => value.is_blank()) { continue }
@@ -205,7 +222,13 @@ fn read_rows(text: Str) -> Roster {
 
 pub fn read(contents: [u8]) -> Roster fails Problem {
   claim if succeeds {
-    result.matches(rows_read()) and result.labels[0] != result.labels[1]
+    result.matches(rows_read()) and result.has_one_spelling_each()
+  }
+
+  // It reads the whole file, once, and leaves nobody out.
+  claim before csv.reader(text, _) { text.bytes == contents and csv.reader never called }
+  claim if succeeds {
+    last csv.Reader.next returned false and skips_only_blank_rows()
   }
 
   text = contents.utf8() else fail Problem.not_utf8
