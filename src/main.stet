@@ -59,6 +59,15 @@ fn main() -> u8 {
       and (last review.run returned outcome and reported == outcome)
   }
 
+  // All of the input is read, and the report is printed whole, with nothing else.
+  claim before roster.read(given) {
+    last io.Reader.read_all returned contents and given == contents
+  }
+
+  claim every report.write returned text {
+    if result == 0 { io.printed() == text.bytes }
+  }
+
   options = cli.read<Options>("paygap", reject_repeats: true) catch e { return cli.report(e) }
   contents = io.reader_or_stdin(options.file?.path()).read_all() catch e {
     return stop(:unreadable, "{e}")

@@ -26,6 +26,11 @@ pub fn write(roster: Roster, review: Review, detail: Detail) -> Text {
     named.labels == roster.labels and every each in ranked { each.set.ranks_lower(group) }
   }
 
+  // A table is given all of that group's sets, so that none that contributes more is passed over.
+  claim before contributor_table(_, ranked, group, top) {
+    ranked == contributors(review.compared, group) and top == detail.top
+  }
+
   var sections: List<Text> = [summary(roster, review, detail)]
 
   // Gaps in opposite directions cancel in the total, so both are shown, the larger side first.

@@ -22,6 +22,7 @@ pub type Review {
   claim @is_flagged == not @threshold.value.is_below(@probability)
   claim @gap == @compared.sum(each => each.gap)
   claim every each in @compared { each.gap == each.set.actual_gap() }
+  claim every each in @uncompared { each.set.has_obstacle(each.obstacle) }
   claim counts_reassignments(@probability, @compared.map(each => each.set), @gap)
 
 // The numerator is the number of the sets' reassignments whose gap is at least as large as this

@@ -84,6 +84,17 @@ pub spec fn possible_gaps(all_sets: [PaySet]) -> [Int] {
   outcomes.all_sums(all_sets.map(set => set.possible_gaps()))
 }
 
+pub spec fn PaySet.has_obstacle(self, obstacle: Obstacle) -> Bool {
+  opaque
+
+  match obstacle {
+    :only(group) => every person in @people { person.group == group }
+    :equal_pay => every a in @people {
+      every b in @people { not a.pay.is_below(b.pay) }
+    }
+  }
+}
+
 // Returns none if the set can be compared.
 pub fn PaySet.obstacle(self) -> Obstacle? {
   claim (result is none) == @offers_comparison()
@@ -92,9 +103,7 @@ pub fn PaySet.obstacle(self) -> Obstacle? {
       any b in @people { a.pay.is_below(b.pay) }
     })
 
-  claim if result is some(:only(group)) {
-    every person in @people { person.group == group }
-  }
+  claim if result is some(obstacle) { @has_obstacle(obstacle) }
 
   // Leaving the set out never hides a gap.
   claim if result is not none {
