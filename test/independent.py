@@ -8,6 +8,7 @@ import subprocess
 import sys
 from bisect import bisect_left, bisect_right
 from collections import Counter
+from decimal import ROUND_UP, Context, Decimal
 from fractions import Fraction
 from itertools import accumulate, combinations
 
@@ -33,7 +34,27 @@ def run(sets):
     ).stdout
     as_large, total = map(int, re.search(r"Reassignments +(\d+) of (\d+)", report).groups())
     assert ("Flagged:" in report) == (20 * as_large <= total)
+    check_decimal(report, as_large, total)
+    check_nobody_is_left_out(report, sets)
     return as_large, total
+
+
+def check_decimal(report, as_large, total):
+    shown, rounded = re.search(r"Probability +(\S+)( \(rounded up\))?", report).groups()
+    assert Decimal(shown) == Context(prec=6, rounding=ROUND_UP).divide(as_large, total)
+    assert (rounded is None) == (Fraction(shown) == Fraction(as_large, total))
+
+
+def check_nobody_is_left_out(report, sets):
+    sizes = {"Compared": [], "No comparison": []}
+    for people in sets:
+        labels, pays = map(set, zip(*people))
+        heading = "Compared" if len(labels) > 1 and len(pays) > 1 else "No comparison"
+        sizes[heading].append(len(people))
+    for heading, expected in sizes.items():
+        shown = re.search(rf"{heading} +(\S+) sets?, (\S+) ", report).groups()
+        assert [int(number.replace(",", "")) for number in shown] == [len(expected), sum(expected)]
+    assert report.count("  everyone ") == len(sizes["No comparison"])
 
 
 def random_sets(count):
