@@ -88,7 +88,6 @@ proof fn gaps_of_sums(a: [Int], b: [Int], a_lowest: Int, b_lowest: Int, step: In
 
   if b.last() is some(last) {
     gaps_of_sums(a, b[..b.size - 1], a_lowest, b_lowest, step)
-    prove as_gaps(b, b_lowest, step)[..b.size - 1] == as_gaps(b[..b.size - 1], b_lowest, step)
     shift = b_lowest + last * step
     prove as_gaps(a.map(term => term + last), a_lowest + b_lowest, step)
       == as_gaps(a, a_lowest, step).map(gap => gap + shift)

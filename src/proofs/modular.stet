@@ -47,6 +47,7 @@ pub proof fn subtracts(field: Field, a: Residue, b: Residue, x: Int, y: Int) {
 proof fn low_words_match(field: Field, low: u64) {
   claim low *% field.inverse *% field.prime == low
 
+  // The inverse is 2 - prime, and prime * (2 - prime) is 1 - multiple^2 * 2^64.
   multiple = Int(field.prime) / (1 << root_bits)
   factor = low *% field.inverse
   high = low * field.inverse / word()

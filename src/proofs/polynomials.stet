@@ -169,7 +169,6 @@ proof fn term_halves(term: Int, half: Int, root: Int, degree: Int) {
       + root * folded_term(term, 2 * half, root * root, degree + half)
 
   whole = term / (2 * half)
-  modular.remainder_by_product(term, half, 2)
   power_of_product(root, root, whole)
   power_of_sum(root, whole, whole)
 }
