@@ -5,12 +5,16 @@
   pair of colleagues counts once, and a large set can outweigh many small ones. Van Elteren's test
   would divide each set's ranks by its size plus one, and can give another answer.
 - **Is a gap "at least as large" in one direction or in both?** In both, since the spec names no
-  group as the one that's expected to be paid less.
+  group as the one that's expected to be paid less. Ties can leave only one direction possible: one F
+  below 19 equally paid M is 1 of 20, and is flagged at 0.05. Doubling one direction would give 0.1.
 - **Does a probability equal to the threshold meet it?** Yes.
 - **Are "Nurse" and "nurse " the same job?** Yes. Jobs, locations and labels are compared without
   their case, the spaces around them or invisible characters, and any run of spaces counts
   as one. So codes that differ only in case have to be renamed. Accents and full-width letters do
   count, and so does the Turkish dotted or dotless i: "İzmir" and "izmir" are two locations.
+- **Should pay such as `1.200` be refused as ambiguous?** It's read as 1.2. If a country's export means
+  1,200 by it, that person ranks below a colleague on 950, with no warning. Refusing it would also
+  refuse currencies and hourly rates that have three decimal places.
 
 ## Rules that must always hold
 1. A label is only ever reassigned among people in the same job and location.

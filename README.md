@@ -20,7 +20,8 @@ comparison. All of it is in [examples/report.txt](examples/report.txt).
 ## Using it
 The input is a UTF-8, comma-separated file, or standard input, with the columns `job`, `location`,
 `group` and `pay`. Other columns are ignored. `group` has exactly two labels. Pay is a plain decimal
-of any precision, and has to be in one currency and period within each job and location.
+of any precision, and has to be in one currency and period within each job and location. A point is
+always a decimal point, so remove any that separate thousands.
 
 | Option | |
 |-|-|
@@ -29,7 +30,8 @@ of any precision, and has to be in one currency and period within each job and l
 | `--all-digits` | Print the counts of reassignments even if they have over 30 digits. |
 
 It exits with 0 after a report, flagged or not, with 1 for a mistake in the data, with 2 for a wrong
-option or a file that can't be read, and with 3 if the report couldn't be written.
+option or a file that can't be read, and with 3 if the report couldn't be written. A closed pipe,
+as with `| head`, ends it quietly with 141.
 
 ## The test
 This is a two-sided, stratified Wilcoxon rank-sum test. A *set* is everyone with one job and location.
@@ -45,16 +47,19 @@ nothing about a gap's cause, its size in money, or who gets which jobs.
 
 On four cores, 25,000 people in sets of 2 to 8 take a second, 100,000 take 10 s, and 200,000 take 40 s.
 One large set is slower. With balanced groups, 200 people take 4 s and 400 take 45 s and 600 MB, and
-1,000 are beyond most machines. It warns of such a set before it starts counting.
+1,000 are beyond most machines. It warns of such a set before it starts counting. Many sets of middle
+size are slow too, and get no warning: 500 sets of 40 take 20 s.
 
 ## What's proved and what's tested
 Proved, for every run that finishes:
-- Each row that the CSV reader gives, unless it's blank, becomes one person with that row's job,
-  location and pay. Their group has that row's label, even after the labels are put in order.
+- The whole input goes to the CSV reader. Each row that it gives, apart from the header and blank
+  rows, is as wide as the header and becomes one person with that row's job, location and pay. Their
+  group has that row's label, even after the labels are put in order.
+- Spellings that count as one name never make two sets or two groups.
 - Pay and the threshold are read as exactly the numbers that were written.
 - Each person is in exactly one set, with everyone who has their job and location and nobody else.
-- Each set is compared or recorded as offering no comparison. Leaving the latter out changes neither
-  the gap nor the probability.
+- Each set is compared or recorded as offering no comparison, for a reason that's true of it. Leaving
+  the latter out changes neither the gap nor the probability.
 - Equal pay gets equal rank, and higher pay gets a higher rank.
 - A set's gap is half the difference between the pairs of colleagues in which a group is paid more
   and those in which it's paid less. The overall gap is the sum of the sets' gaps.
@@ -64,7 +69,8 @@ Proved, for every run that finishes:
 - A gap is flagged exactly when that probability is at or below the threshold that was given, and a
   gap of zero never is.
 - The sentence about the overall gap names the group that ranks lower. Each table of contributors is
-  given only sets in which the group in its heading ranks lower, in order of their gaps.
+  given all the sets in which the group in its heading ranks lower and no others, in order of their gaps.
+- If a report is made and the exit code is 0, all of it was printed.
 
 To check what the probability is claimed to be, read the claims in src/review.stet, and the
 definitions that they use in src/sets.stet, src/ranks.stet, src/labelings.stet and src/outcomes.stet.
@@ -78,11 +84,11 @@ Checked on every run, which stops without a report if a check fails:
 Only tested:
 - That a run finishes and passes those checks, that a valid file or threshold is accepted, and what a
   refusal says.
-- Splitting the file into rows and cells, and which spellings count as the same name. The proofs say
-  that a row's job and location are kept, but not that two spellings of one always end up in one set.
-- Putting the report together and printing it: its other words, the cells of its tables, the digits of
-  the counts, the rounded decimal, and that it claims no cause. The tables are compared with a
-  separate model on generated files.
+- Splitting the file into rows and cells, which spellings count as the same name, and that a blank
+  name is refused.
+- Putting the report together: that each part is in it, its other words, the rows and cells of its
+  tables, the digits of the counts, the rounded decimal, and that it claims no cause. The tables are
+  compared with a separate model on generated files.
 
 Tests also check the probability without the claims' definitions. They try every reassignment of up
 to 11 people, and test/independent.py compares the built program with exact counts of its own: for 400

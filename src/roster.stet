@@ -23,7 +23,7 @@ pub type Problem =
 
 pub fn Roster.label(self, group: Group) -> Str { @labels[Int(group)] }
 
-// No message repeats anyone's pay.
+// No message repeats a cell of the pay column.
 pub fn Problem.message(self) -> Text {
   match self {
     :not_utf8 => "the file isn't UTF-8 text"
