@@ -58,7 +58,19 @@ pub fn gap(people: [Person]) -> Int {
     gap_counts_pairs(people)
   }
 
-  people.filter(person => person.group == :first).sum(person => score(person.pay, people))
+  var by_pay = copy people
+  by_pay.sort_with((a, b) => a.pay.compare(b.pay) < 0)
+  people.filter(person => person.group == :first).sum(person => score_by_search(person.pay, by_pay))
+}
+
+// Finds a score without visiting everyone, for people who are in order of pay.
+fn score_by_search(pay: Fraction, by_pay: [Person]) -> Int {
+  proved require by_pay.sorted((a, b) => a.pay.is_below(b.pay))
+  claim result == score_of(pay, by_pay)
+
+  paid_less = by_pay.partition_point(other => other.pay.compare(pay) < 0)
+  paid_more = by_pay.size - by_pay.partition_point(other => other.pay.compare(pay) <= 0)
+  paid_less - paid_more
 }
 
 pub proof fn gap_counts_pairs(people: [Person]) {
