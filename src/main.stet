@@ -2,6 +2,7 @@
 import cli
 import io
 import system
+import ./method { MaxSet, Method }
 import ./people { Person }
 import ./report
 import ./review
@@ -14,12 +15,13 @@ import ./threshold { Threshold }
 data Options {
   file: cli.FileOrDash?,
   threshold: Threshold,  // flag a gap whose exact probability is at most P, such as 0.05 or 1/60
+  max_set: MaxSet?,      // set aside each set of more than N people, and list it untested
   top: report.Top = 10,  // list the N sets that contribute most in each direction
   all_digits: Bool,      // print the counts of reassignments, however long they are
 }
 
 Options is cli.Cli {
-  file as "FILE", threshold as "--threshold P", top as "--top N"
+  file as "FILE", threshold as "--threshold P", max_set as "--max-set N", top as "--top N"
 }
 
 table Failure | exit_code: u8 {
@@ -36,22 +38,25 @@ fn stop(failure: Failure, message: Str) -> u8 {
 // the time grows as the square of that number.
 const max_quick_pairs = 10_000
 
-fn warn_of_large_sets(people: [Person]) {
+fn warn_of_large_sets(people: [Person], method: Method) {
   for set in sets.split(people) {
+    if method.is_too_large(set.people.size) { continue }
     if set.headcount(:first) * set.headcount(:second) > max_quick_pairs and set.obstacle() is none {
       Log.line(
-        "paygap: {set.job} in {set.location} has {set.people.size} people, so an exact count may take much time and memory"
+        "paygap: {set.job} in {set.location} has {set.people.size} people, so an exact count may take much time and memory (--max-set can set it aside)"
       )
     }
   }
 }
 
 fn main() -> u8 {
-  // The review is of everyone who was read, at the threshold that was given, and the report is of
+  // The review is of everyone who was read, with the options that were given, and the report is of
   // that review, under the labels that were read.
-  claim before review.run(people, threshold) {
+  claim before review.run(people, threshold, chosen) {
     (last roster.read returned staff and people == staff.people)
-      and (last cli.read<Options> returned options and threshold == options.threshold)
+      and (last cli.read<Options> returned options
+        and threshold == options.threshold
+        and chosen.max_set == options.max_set)
   }
 
   claim before report.write(named, reported, _) {
@@ -75,8 +80,9 @@ fn main() -> u8 {
 
   staff = roster.read(contents) catch problem { return stop(:bad_data, problem.message()) }
 
-  warn_of_large_sets(staff.people)
-  outcome = review.run(staff.people, options.threshold)
+  method = Method { max_set: options.max_set }
+  warn_of_large_sets(staff.people, method)
+  outcome = review.run(staff.people, options.threshold, method)
   text =
     report.write(staff, outcome, report.Detail { top: options.top, all_digits: options.all_digits })
   io.with_stdout(add => add(text)) catch e {

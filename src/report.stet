@@ -1,8 +1,9 @@
 // Writes a review for people to read. It describes ranks, and never says why they differ.
 import unicode
+import ./method { MaxSet }
 import ./numbers
 import ./people { Group }
-import ./review { Compared, Review }
+import ./review { Compared, Review, SetAside }
 import ./roster { Roster }
 import ./sets { PaySet }
 
@@ -31,6 +32,9 @@ pub fn write(roster: Roster, review: Review, detail: Detail) -> Text {
     ranked == contributors(review.compared, group) and top == detail.top
   }
 
+  // If any sets were set aside, there's a table of them all.
+  claim review.set_aside.is_empty() or set_aside_table(set_aside: review.set_aside) returned _
+
   var sections: List<Text> = [summary(roster, review, detail)]
 
   // Gaps in opposite directions cancel in the total, so both are shown, the larger side first.
@@ -40,6 +44,10 @@ pub fn write(roster: Roster, review: Review, detail: Detail) -> Text {
     if not ranked.is_empty() {
       sections.push(contributor_table(roster, ranked, group, detail.top))
     }
+  }
+
+  if review.method.max_set is some(max_set) and not review.set_aside.is_empty() {
+    sections.push(set_aside_table(roster, review.set_aside, max_set))
   }
 
   if not review.uncompared.is_empty() { sections.push(uncompared_table(roster, review)) }
@@ -69,6 +77,11 @@ fn summary(roster: Roster, review: Review, detail: Detail) -> Text {
     ["Compared", sets_and_people(review.compared.size, compared_people)],
     ["No comparison", sets_and_people(review.uncompared.size, uncompared_people)],
   ]
+  if review.method.max_set is not none {
+    set_aside_people = review.set_aside.sum(each => each.set.people.size)
+    rows.push(["Set aside", sets_and_people(review.set_aside.size, set_aside_people)])
+  }
+
   if not review.compared.is_empty() {
     rows.push(["Gap", gap_sentence(roster, review.gap)])
     rows.push(["Reassignments", counts_sentence(review, detail)])
@@ -112,8 +125,12 @@ fn verdict(review: Review) -> Str {
   claim (result == flagged) == review.is_flagged
 
   if review.is_flagged { return flagged }
-  if review.compared.is_empty() { return "Not flagged: no set offers a comparison" }
-  "Not flagged: the exact probability is above the threshold"
+  if not review.compared.is_empty() {
+    return "Not flagged: the exact probability is above the threshold"
+  }
+
+  if review.set_aside.is_empty() { return "Not flagged: no set offers a comparison" }
+  "Not flagged: every set that offers a comparison was set aside"
 }
 
 const flagged = "Flagged: the exact probability is at or below the threshold"
@@ -151,6 +168,27 @@ fn contributor_table(roster: Roster, ranked: [Compared], group: Group, top: Top)
   }
 
   text
+}
+
+fn set_aside_table(roster: Roster, set_aside: [SetAside], max_set: MaxSet) -> Text {
+  var rows: List<List<Text>> = [set_headings(roster) + ["Gap", "Ranks lower"]]
+  for each in set_aside {
+    rows.push(set_cells(each.set) + [numbers.ranks(each.gap.abs()), lower_label(roster, each)])
+  }
+
+  cells = unicode.format_table(rows, [:left, :left, :right, :right, :right])
+  "Sets of more than {max_set} people, set aside and not tested\n{cells}"
+}
+
+fn lower_label(roster: Roster, aside: SetAside) -> Text {
+  claim every group: Group {
+    if aside.set.ranks_lower(group) { result == roster.label(group) }
+  }
+
+  claim if aside.set.actual_gap() == 0 { result == "neither" }
+
+  group = lower_group(aside.gap) else return "neither"
+  roster.label(group)
 }
 
 fn uncompared_table(roster: Roster, review: Review) -> Text {

@@ -1,9 +1,15 @@
+import ./method { Method }
 import ./threshold { Threshold }
 
-fn report_on(rows: Str, top: Top = 10, all_digits: Bool = false) -> Text {
+fn report_on(
+  rows: Str,
+  top: Top = 10,
+  all_digits: Bool = false,
+  method: Method = Method {},
+) -> Text {
   read = roster.read("job,location,group,pay\n{rows}")
   limit = Threshold.read("0.05") else panic("that's a threshold")
-  write(read, review.run(read.people, limit), Detail { top, all_digits })
+  write(read, review.run(read.people, limit, method), Detail { top, all_digits })
 }
 
 // Returns that many sets of two people, where F is paid less.
@@ -93,6 +99,19 @@ test "sets beyond the top few are added up" {
   expect text.contains("\nand 3 more, with a total gap of 1.5\n")
 }
 
+test "every set that's set aside is listed, however few contributors are" {
+  rows = ["Pilot", "Cook", "Nurse"].map(job => "{job},Rio,F,1\n{job},Rio,M,2\n{job},Rio,M,3\n")
+  text = report_on(rows.join(""), top: 1, method: Method { max_set: 2 })
+  expect table_under(text, "Sets of more than 2 people, set aside and not tested")[1..]
+    == ["Cook Rio 1 2 1 F", "Nurse Rio 1 2 1 F", "Pilot Rio 1 2 1 F"]
+}
+
+test "a large set that offers no comparison isn't said to be set aside" {
+  text = report_on("Cook,Rio,F,1\nCook,Rio,M,1\nCook,Rio,M,1", method: Method { max_set: 2 })
+  expect text.contains("Set aside      0 sets, 0 people\n")
+  expect text.contains("Not flagged: no set offers a comparison\n")
+}
+
 test "long counts are printed on request" {
   expect report_on(pairs(100)).contains("counted exactly, to 31 digits")
   expect report_on(pairs(100), all_digits: true).contains(" 2 of 1267650600228229401496703205376 ")
@@ -115,6 +134,7 @@ type Label = women | men
 type Pay = Int where 1 <= it <= 5
 data Row { job: Job, label: Label, pay: Pay }
 type Rows = List<Row> where 2 <= it.size <= 24
+type SmallLimit = Int where 2 <= it <= 9
 
 // The model works from the rows alone, and calls nothing of the program's. Halves are exact floats.
 fn rank_sum(set: [Row], label: Label) -> F64 {
@@ -133,6 +153,13 @@ fn shortfall(set: [Row], label: Label) -> F64 {
   F64(headcount(set, label) * (set.size + 1)) / 2.0 - rank_sum(set, label)
 }
 
+fn is_set_aside(set: [Row], max_set: SmallLimit?) -> Bool {
+  limit = max_set else return false
+  set.size > limit
+    and set.any(row => row.label != set[0].label)
+    and set.any(row => row.pay != set[0].pay)
+}
+
 fn first_cells(set: [Row]) -> Text {
   "{set[0].job.name} Rio {headcount(set, :men)} {headcount(set, :women)}"
 }
@@ -146,6 +173,17 @@ fn expected_contributors(by_job: [List<Row>], label: Label) -> List<Text> {
     lines.push("{first_cells(set)} {actual} {actual + gap} {gap}")
   }
 
+  lines
+}
+
+fn expected_set_aside(set_aside: [List<Row>]) -> List<Text> {
+  var lines = List<Text>()
+  for set in set_aside {
+    lower = Label.all.first_where(label => shortfall(set, label) > 0.0)?.name else "neither"
+    lines.push("{first_cells(set)} {shortfall(set, :men).abs()} {lower}")
+  }
+
+  if not lines.is_empty() { lines.insert(0, "Job Location men women Gap Ranks lower") }
   lines
 }
 
@@ -169,18 +207,28 @@ fn table_under(text: Str, heading: Str) -> List<Text> {
   rest.cut_text("\n\n").0.lines().map(line => line.words().list().join(" "))
 }
 
-test "each group that's named, and each number in a table, is what the rows give" (rows: Rows) {
+test "each group that's named, and each number in a table, is what the rows give" (
+  rows: Rows,
+  max_set: SmallLimit?,
+) {
   if rows.all(row => row.label == rows[0].label) { return }  // Such a file is refused.
-  text = report_on(rows.map(row => "{row.job.name},Rio,{row.label.name},{row.pay}\n").join(""))
+  file = rows.map(row => "{row.job.name},Rio,{row.label.name},{row.pay}\n").join("")
+  text = report_on(file, method: Method { max_set: max_set.map(limit => MaxSet(limit)) })
   by_job = rows.sorted_by(row => row.job.name).group_by(row => row.job).values()
+  kept = by_job.filter(set => not is_set_aside(set, max_set))
   for label in Label.all {
-    gap = by_job.sum(set => shortfall(set, label))
+    gap = kept.sum(set => shortfall(set, label))
     expect text.contains(" {label.name} ranks lower overall") == (gap > 0.0)
     expect text.contains("neither group ranks lower") == (gap == 0.0 and text.contains("\nGap "))
     if gap > 0.0 { expect text.contains("with a rank sum {gap} below") }
     expect table_under(text, "Sets where {label.name} ranks lower, largest contribution first")
-      == expected_contributors(by_job, label)
+      == expected_contributors(kept, label)
   }
 
   expect table_under(text, "Sets that offer no comparison") == expected_obstacles(by_job)
+  expect text.contains("\nSet aside ") == (max_set is not none)
+  if max_set is some(limit) {
+    expect table_under(text, "Sets of more than {limit} people, set aside and not tested")
+      == expected_set_aside(by_job.filter(set => is_set_aside(set, max_set)))
+  }
 }

@@ -1,6 +1,7 @@
 // Runs the whole test: ranks each set, combines the sets, and decides whether to flag the gap.
 import ./combined { Shape }
 import ./fraction { Fraction }
+import ./method { Method }
 import ./outcomes
 import ./people { Person }
 import ./ranks
@@ -11,8 +12,13 @@ import ./threshold { Threshold }
 pub data Compared { set: PaySet, gap: Int }
 pub data Uncompared { set: PaySet, obstacle: Obstacle }
 
+pub type SetAside { pub readonly set: PaySet, pub readonly gap: Int }
+  claim @gap == @set.actual_gap()
+
 pub type Review {
+  pub readonly method: Method,
   pub readonly compared: List<Compared>,
+  pub readonly set_aside: List<SetAside>,
   pub readonly uncompared: List<Uncompared>,
   pub readonly gap: Int,
   pub readonly probability: Fraction,
@@ -22,6 +28,7 @@ pub type Review {
   claim @is_flagged == not @threshold.value.is_below(@probability)
   claim @gap == @compared.sum(each => each.gap)
   claim every each in @compared { each.gap == each.set.actual_gap() }
+  claim @set_aside.is_empty() or @method.max_set is not none
   claim every each in @uncompared { each.set.has_obstacle(each.obstacle) }
   claim counts_reassignments(@probability, @compared.map(each => each.set), @gap)
 
@@ -32,18 +39,29 @@ spec fn counts_reassignments(probability: Fraction, counted: [PaySet], gap: Int)
     and probability.denominator.value() == sets.possible_gaps(counted).size
 }
 
-pub fn run(people: [Person], take threshold: Threshold) -> Review {
-  claim result.threshold == threshold
+spec fn is_set_aside(set: PaySet, method: Method) -> Bool {
+  set.offers_comparison() and method.max_set is some(limit) and set.people.size > limit
+}
 
-  // Every set is either compared or listed with its obstacle.
+spec fn is_compared(set: PaySet, method: Method) -> Bool {
+  set.offers_comparison() and not is_set_aside(set, method)
+}
+
+pub fn run(people: [Person], take threshold: Threshold, method: Method) -> Review {
+  claim result.threshold == threshold, result.method == method
+
+  // Every set is compared, set aside or listed with its obstacle, and only one of those.
   claim result.compared.map(each => each.set)
-    == sets.split(people).filter(set => set.offers_comparison())
+    == sets.split(people).filter(set => is_compared(set, method))
+  claim result.set_aside.map(each => each.set)
+    == sets.split(people).filter(set => is_set_aside(set, method))
   claim result.uncompared.map(each => each.set)
     == sets.split(people).filter(set => not set.offers_comparison())
 
-  // The probability is the exact share of all the sets' reassignments, compared or not.
-  spec possible = sets.possible_gaps(sets.split(people))
-  claim result.gap == sets.split(people).sum(set => set.actual_gap())
+  // The probability is the same exact share if the sets that offer no comparison are counted too.
+  spec kept = sets.split(people).filter(set => not is_set_aside(set, method))
+  spec possible = sets.possible_gaps(kept)
+  claim result.gap == kept.sum(set => set.actual_gap())
   claim result.probability.numerator.value() * possible.size
     == outcomes.as_large(possible, result.gap) * result.probability.denominator.value()
 
@@ -52,15 +70,19 @@ pub fn run(people: [Person], take threshold: Threshold) -> Review {
   claim if result.gap == 0 { not result.is_flagged }
 
   all_sets = sets.split(people)
-  var compared = List<Compared>(), uncompared = List<Uncompared>()
+  var compared = List<Compared>(), set_aside = List<SetAside>(), uncompared = List<Uncompared>()
   for done, set in all_sets {
     invariant compared.map(each => each.set)
-      == all_sets[..done].filter(each => each.offers_comparison())
+      == all_sets[..done].filter(each => is_compared(each, method))
+    invariant set_aside.map(each => each.set)
+      == all_sets[..done].filter(each => is_set_aside(each, method))
     invariant uncompared.map(each => each.set)
       == all_sets[..done].filter(each => not each.offers_comparison())
 
     if set.obstacle() is some(obstacle) {
       uncompared.push(Uncompared { set, obstacle })
+    } else if method.is_too_large(set.people.size) {
+      set_aside.push(SetAside { set, gap: ranks.gap(set.people) })
     } else {
       compared.push(Compared { set, gap: ranks.gap(set.people) })
     }
@@ -72,11 +94,11 @@ pub fn run(people: [Person], take threshold: Threshold) -> Review {
     counted = compared.map(each => each.set)
     sets.actual_gap_is_possible(counted)
     outcomes.observed_is_counted(sets.possible_gaps(counted), gap)
-    sets.only_comparisons_matter(all_sets, gap)
+    sets.only_comparisons_matter(kept, gap)
   }
 
   is_flagged = threshold.is_met_by(probability)
-  Review { compared, uncompared, gap, probability, threshold, is_flagged }
+  Review { method, compared, set_aside, uncompared, gap, probability, threshold, is_flagged }
 }
 
 fn probability_of(compared: [Compared], gap: Int) -> Fraction {

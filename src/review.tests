@@ -1,3 +1,4 @@
+import ./method { MaxSet }
 import ./samples { person, team }
 
 // There are few of each, so that sets of several people and ties are common.
@@ -6,12 +7,14 @@ type Location = oslo | rio
 type Pay = Int where 1 <= it <= 4
 data Row { job: Job, location: Location, is_first: Bool, pay: Pay }
 type Rows = List<Row> where it.size <= 11
+type SmallLimit = Int where 2 <= it <= 5
+data Options { max_set: SmallLimit? }
 
-fn run_at(people: [Person], threshold: Str) -> Review {
-  run(people, Threshold.read(threshold) else panic("a test's threshold is valid"))
+fn run_at(people: [Person], threshold: Str, method: Method = Method {}) -> Review {
+  run(people, Threshold.read(threshold) else panic("a test's threshold is valid"), method)
 }
 
-fn run_rows(rows: [Row]) -> Review {
+fn run_rows(rows: [Row], options: Options) -> Review {
   people = rows.map(
     row => person(
       row.job.name,
@@ -20,7 +23,7 @@ fn run_rows(rows: [Row]) -> Review {
       "{row.pay}",
     )
   )
-  run_at(people, "1/4")
+  run_at(people, "1/4", Method { max_set: options.max_set.map(limit => MaxSet(limit)) })
 }
 
 // The model follows the spec's words, and calls nothing of the program's. Bit i of a labeling says
@@ -41,10 +44,18 @@ fn half_ranks_above_middle(rows: [Row], row: Row) -> Int {
   2 * positions.sum() / positions.size - (pays.size + 1)
 }
 
+// Returns how many times a set of this size counts in the overall gap.
+fn times_counted(size: Int, options: Options) -> Int {
+  if options.max_set is some(limit) and size > limit { return 0 }
+  1
+}
+
 // Returns the gap under each labeling that keeps every set's number of first labels.
-fn gaps_by_labeling(rows: [Row]) -> Map<Int, Int> {
+fn gaps_by_labeling(rows: [Row], options: Options) -> Map<Int, Int> {
   groups = rows.map(row => colleagues(rows, row))
-  scores = rows.map(row => half_ranks_above_middle(rows, row))
+  scores = rows.map(
+    row => half_ranks_above_middle(rows, row) * times_counted(colleagues(rows, row).size, options)
+  )
   var gaps = Map<Int, Int>()
   for labeling in 0..1 << rows.size {
     if groups.any(
@@ -64,22 +75,26 @@ fn gaps_by_labeling(rows: [Row]) -> Map<Int, Int> {
   gaps
 }
 
-test "matches trying every reassignment" (rows: Rows) {
+test "matches trying every reassignment" (rows: Rows, options: Options) {
   var actual_labeling = 0
   for at, row in rows { actual_labeling += Int(row.is_first) << at }
-  gaps = gaps_by_labeling(rows)
+  gaps = gaps_by_labeling(rows, options)
   as_large = gaps.count((_, gap) => gap.abs() >= gaps[actual_labeling].abs())
   expected = fraction.read_ratio("{as_large}/{gaps.size}") else panic("that's a ratio")
 
-  review = run_rows(rows)
+  review = run_rows(rows, options)
   expect review.gap == gaps[actual_labeling]
   expect review.probability.compare(expected) == 0
   expect review.is_flagged == (4 * as_large <= gaps.size)
 }
 
-test "swapping the labels and reversing the rows only turns the gap around" (rows: Rows) {
-  review = run_rows(rows)
-  mirrored = run_rows(rows.reversed().map(row => Row { ..row, is_first: not row.is_first }))
+test "swapping the labels and reversing the rows only turns the gap around" (
+  rows: Rows,
+  options: Options,
+) {
+  review = run_rows(rows, options)
+  mirrored =
+    run_rows(rows.reversed().map(row => Row { ..row, is_first: not row.is_first }), options)
   expect mirrored.gap == -review.gap and mirrored.probability == review.probability
 }
 
