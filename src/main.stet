@@ -15,6 +15,7 @@ import ./threshold { Threshold }
 data Options {
   file: cli.FileOrDash?,
   threshold: Threshold,  // flag a gap whose exact probability is at most P, such as 0.05 or 1/60
+  weighted: Bool,        // give large sets less weight, by about 120 / (people in the set + 1)
   max_set: MaxSet?,      // set aside each set of more than N people, and list it untested
   top: report.Top = 10,  // list the N sets that contribute most in each direction
   all_digits: Bool,      // print the counts of reassignments, however long they are
@@ -56,6 +57,7 @@ fn main() -> u8 {
     (last roster.read returned staff and people == staff.people)
       and (last cli.read<Options> returned options
         and threshold == options.threshold
+        and chosen.is_weighted == options.weighted
         and chosen.max_set == options.max_set)
   }
 
@@ -80,7 +82,7 @@ fn main() -> u8 {
 
   staff = roster.read(contents) catch problem { return stop(:bad_data, problem.message()) }
 
-  method = Method { max_set: options.max_set }
+  method = Method { is_weighted: options.weighted, max_set: options.max_set }
   warn_of_large_sets(staff.people, method)
   outcome = review.run(staff.people, options.threshold, method)
   text =

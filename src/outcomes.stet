@@ -28,6 +28,8 @@ pub spec fn repeated(choice: [Int], times: Int) -> [Int] {
   if times <= 0 { [0] } else { sums(repeated(choice, times - 1), choice) }
 }
 
+pub spec fn scaled(list: [Int], factor: Int) -> [Int] { list.map(outcome => outcome * factor) }
+
 // How many of the outcomes are at least as far from zero as `observed`, on either side.
 pub spec fn as_large(list: [Int], observed: Int) -> Int {
   list.count(outcome => is_as_large(outcome, observed))

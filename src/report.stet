@@ -1,6 +1,6 @@
 // Writes a review for people to read. It describes ranks, and never says why they differ.
 import unicode
-import ./method { MaxSet }
+import ./method { MaxSet, Method, weight_scale }
 import ./numbers
 import ./people { Group }
 import ./review { Compared, Review, SetAside }
@@ -22,13 +22,13 @@ pub data Detail { top: Top, all_digits: Bool }
 
 pub fn write(roster: Roster, review: Review, detail: Detail) -> Text {
   // The overall gap is the one that's put in words, and each table is headed by the right group.
-  claim before gap_sentence(named, gap) { named.labels == roster.labels and gap == review.gap }
-  claim before contributor_table(named, ranked, group, _) {
+  claim before gap_sentence(named, gap, _) { named.labels == roster.labels and gap == review.gap }
+  claim before contributor_table(named, ranked, group, _, _) {
     named.labels == roster.labels and every each in ranked { each.set.ranks_lower(group) }
   }
 
   // A table is given all of that group's sets, so that none that contributes more is passed over.
-  claim before contributor_table(_, ranked, group, top) {
+  claim before contributor_table(_, ranked, group, top, _) {
     ranked == contributors(review.compared, group) and top == detail.top
   }
 
@@ -42,7 +42,7 @@ pub fn write(roster: Roster, review: Review, detail: Detail) -> Text {
   for group in [leading, leading.other()] {
     ranked = contributors(review.compared, group)
     if not ranked.is_empty() {
-      sections.push(contributor_table(roster, ranked, group, detail.top))
+      sections.push(contributor_table(roster, ranked, group, detail.top, review.method))
     }
   }
 
@@ -62,12 +62,16 @@ fn lower_group(gap: Int) -> Group? {
   if gap < 0 { :first } else if gap > 0 { :second } else { none }
 }
 
-// Returns the sets in which the group ranks lower, with the largest gap first.
+// Returns the sets in which the group ranks lower, with the largest weighted gap first.
 fn contributors(compared: [Compared], group: Group) -> List<Compared> {
   claim is_permutation(result, compared.filter(each => lower_group(each.gap) == some(group)))
-  claim every at in 1..result.size { result[at - 1].gap.abs() >= result[at].gap.abs() }
+  claim every at in 1..result.size {
+    result[at - 1].weighted_gap().abs() >= result[at].weighted_gap().abs()
+  }
 
-  compared.filter(each => lower_group(each.gap) == some(group)).sorted_by(each => -each.gap.abs())
+  compared
+    .filter(each => lower_group(each.gap) == some(group))
+    .sorted_by(each => -each.weighted_gap().abs())
 }
 
 fn summary(roster: Roster, review: Review, detail: Detail) -> Text {
@@ -83,7 +87,11 @@ fn summary(roster: Roster, review: Review, detail: Detail) -> Text {
   }
 
   if not review.compared.is_empty() {
-    rows.push(["Gap", gap_sentence(roster, review.gap)])
+    if review.method.is_weighted {
+      rows.push(["Weights", "{weight_scale} / (people in the set + 1), rounded, and at least 1"])
+    }
+
+    rows.push(["Gap", gap_sentence(roster, review.gap, review.method)])
     rows.push(["Reassignments", counts_sentence(review, detail)])
     rows.push(["Probability", numbers.probability(review.probability)])
   }
@@ -97,7 +105,7 @@ fn sets_and_people(set_count: Int, headcount: Int) -> Text {
   "{set_count.with_noun("set", "sets")}, {headcount.with_noun("person", "people")}"
 }
 
-fn gap_sentence(roster: Roster, gap: Int) -> Text {
+fn gap_sentence(roster: Roster, gap: Int, method: Method) -> Text {
   claim if gap < 0 {
     result.starts_with("{roster.label(:first)} ranks lower overall, ")
   }
@@ -109,7 +117,8 @@ fn gap_sentence(roster: Roster, gap: Int) -> Text {
   claim if gap == 0 { result == "neither group ranks lower overall" }
 
   group = lower_group(gap) else return "neither group ranks lower overall"
-  "{roster.label(group)} ranks lower overall, with a rank sum {numbers.ranks(gap.abs())} below what's expected"
+  measure = if method.is_weighted { "weighted rank sum" } else { "rank sum" }
+  "{roster.label(group)} ranks lower overall, with a {measure} {numbers.ranks(gap.abs())} below what's expected"
 }
 
 fn counts_sentence(review: Review, detail: Detail) -> Text {
@@ -146,25 +155,37 @@ fn set_cells(set: PaySet) -> List<Text> {
 // Returns a name as a table's cell would show it, with nothing that could act on a terminal.
 fn printable(name: Str) -> Text { unicode.format_table([[name]], []).trim_end() }
 
-fn contributor_table(roster: Roster, ranked: [Compared], group: Group, top: Top) -> Text {
+fn contributor_table(
+  roster: Roster,
+  ranked: [Compared],
+  group: Group,
+  top: Top,
+  method: Method,
+) -> Text {
   claim result.starts_with("Sets where {printable(roster.label(group))} ranks lower, ")
 
   label = printable(roster.label(group))
   var rows: List<List<Text>> = [set_headings(roster) + ["{label} rank sum", "Expected", "Gap"]]
+  if method.is_weighted { rows[0].append(["Weight", "Weighted gap"]) }
   for each in ranked[..min(top, ranked.size)] {
     expected = each.set.headcount(group) * (each.set.people.size + 1)
     shortfall = each.gap.abs()
-    rows.push(
-      set_cells(each.set)
-        + [expected - shortfall, expected, shortfall].map(halves => numbers.ranks(halves))
-    )
+    var cells = set_cells(each.set)
+      + [expected - shortfall, expected, shortfall].map(halves => numbers.ranks(halves))
+    if method.is_weighted {
+      cells.append(["{each.weight}", numbers.ranks(each.weighted_gap().abs())])
+    }
+
+    rows.push(cells)
   }
 
   var text = "Sets where {label} ranks lower, largest contribution first\n"
-  text.add(unicode.format_table(rows, [:left, :left, :right, :right, :right, :right, :right]))
+  alignments = List.filled_by(rows[0].size, at => if at < 2 { unicode.Align.left } else { :right })
+  text.add(unicode.format_table(rows, alignments))
   if ranked.size > top {
-    rest = numbers.ranks(ranked[top..].sum(each => each.gap.abs()))
-    text.add("and {ranked.size - top} more, with a total gap of {rest}\n")
+    rest = numbers.ranks(ranked[top..].sum(each => each.weighted_gap().abs()))
+    measure = if method.is_weighted { "weighted gap" } else { "gap" }
+    text.add("and {ranked.size - top} more, with a total {measure} of {rest}\n")
   }
 
   text

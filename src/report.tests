@@ -99,6 +99,15 @@ test "sets beyond the top few are added up" {
   expect text.contains("\nand 3 more, with a total gap of 1.5\n")
 }
 
+// F is 0.5 behind in the pair, which weighs 40. M is 1 behind among the cooks, who weigh 15.
+test "weights can change the group that's named, and then its table comes first" {
+  rows = pairs(1) + "Cook,Rio,F,5\n" + [1, 2, 3, 4, 6, 7].map(pay => "Cook,Rio,M,{pay}\n").join("")
+  (is_weighted, lower) = each((false, "M"), (true, "F"))
+  text = report_on(rows, method: Method { is_weighted })
+  expect text.contains(" {lower} ranks lower overall")
+  expect text.cut_text("Sets where ").1 is some(rest) and rest.starts_with(lower)
+}
+
 test "every set that's set aside is listed, however few contributors are" {
   rows = ["Pilot", "Cook", "Nurse"].map(job => "{job},Rio,F,1\n{job},Rio,M,2\n{job},Rio,M,3\n")
   text = report_on(rows.join(""), top: 1, method: Method { max_set: 2 })
@@ -153,6 +162,10 @@ fn shortfall(set: [Row], label: Label) -> F64 {
   F64(headcount(set, label) * (set.size + 1)) / 2.0 - rank_sum(set, label)
 }
 
+fn weight(set: [Row], is_weighted: Bool) -> F64 {
+  if is_weighted { max((120.0 / F64(set.size + 1)).round(), 1.0) } else { 1.0 }
+}
+
 fn is_set_aside(set: [Row], max_set: SmallLimit?) -> Bool {
   limit = max_set else return false
   set.size > limit
@@ -164,13 +177,17 @@ fn first_cells(set: [Row]) -> Text {
   "{set[0].job.name} Rio {headcount(set, :men)} {headcount(set, :women)}"
 }
 
-fn expected_contributors(by_job: [List<Row>], label: Label) -> List<Text> {
+fn expected_contributors(by_job: [List<Row>], label: Label, is_weighted: Bool) -> List<Text> {
   behind = by_job.filter(set => shortfall(set, label) > 0.0)
   if behind.is_empty() { return [] }
-  var lines: List<Text> = ["Job Location men women {label.name} rank sum Expected Gap"]
-  for set in behind.sorted_by(set => -shortfall(set, label)) {
+  more_headings = if is_weighted { " Weight Weighted gap" } else { "" }
+  var lines: List<Text> = [
+    "Job Location men women {label.name} rank sum Expected Gap{more_headings}",
+  ]
+  for set in behind.sorted_by(set => -shortfall(set, label) * weight(set, is_weighted)) {
     (actual, gap) = (rank_sum(set, label), shortfall(set, label))
-    lines.push("{first_cells(set)} {actual} {actual + gap} {gap}")
+    more_cells = if is_weighted { " {weight(set, true)} {gap * weight(set, true)}" } else { "" }
+    lines.push("{first_cells(set)} {actual} {actual + gap} {gap}{more_cells}")
   }
 
   lines
@@ -209,20 +226,23 @@ fn table_under(text: Str, heading: Str) -> List<Text> {
 
 test "each group that's named, and each number in a table, is what the rows give" (
   rows: Rows,
+  is_weighted: Bool,
   max_set: SmallLimit?,
 ) {
   if rows.all(row => row.label == rows[0].label) { return }  // Such a file is refused.
   file = rows.map(row => "{row.job.name},Rio,{row.label.name},{row.pay}\n").join("")
-  text = report_on(file, method: Method { max_set: max_set.map(limit => MaxSet(limit)) })
+  text =
+    report_on(file, method: Method { is_weighted, max_set: max_set.map(limit => MaxSet(limit)) })
   by_job = rows.sorted_by(row => row.job.name).group_by(row => row.job).values()
   kept = by_job.filter(set => not is_set_aside(set, max_set))
+  measure = if is_weighted { "weighted rank sum" } else { "rank sum" }
   for label in Label.all {
-    gap = kept.sum(set => shortfall(set, label))
+    gap = kept.sum(set => shortfall(set, label) * weight(set, is_weighted))
     expect text.contains(" {label.name} ranks lower overall") == (gap > 0.0)
     expect text.contains("neither group ranks lower") == (gap == 0.0 and text.contains("\nGap "))
-    if gap > 0.0 { expect text.contains("with a rank sum {gap} below") }
+    if gap > 0.0 { expect text.contains("with a {measure} {gap} below") }
     expect table_under(text, "Sets where {label.name} ranks lower, largest contribution first")
-      == expected_contributors(kept, label)
+      == expected_contributors(kept, label, is_weighted)
   }
 
   expect table_under(text, "Sets that offer no comparison") == expected_obstacles(by_job)

@@ -9,7 +9,16 @@ import ./sets { Obstacle, PaySet }
 import ./threshold { Threshold }
 
 // Every gap here is in half ranks, and is negative if the first group ranks lower.
-pub data Compared { set: PaySet, gap: Int }
+pub type Compared { pub readonly set: PaySet, pub readonly gap: Int, pub readonly weight: Int }
+  claim @gap == @set.actual_gap(), @weight >= 1
+
+pub fn Compared.weighted_gap(self) -> Int {
+  // A weight never changes which group ranks lower in a set.
+  claim (result < 0) == @set.ranks_lower(:first), (result > 0) == @set.ranks_lower(:second)
+
+  @gap * @weight
+}
+
 pub data Uncompared { set: PaySet, obstacle: Obstacle }
 
 pub type SetAside { pub readonly set: PaySet, pub readonly gap: Int }
@@ -26,17 +35,22 @@ pub type Review {
   pub readonly is_flagged: Bool,
 }
   claim @is_flagged == not @threshold.value.is_below(@probability)
-  claim @gap == @compared.sum(each => each.gap)
-  claim every each in @compared { each.gap == each.set.actual_gap() }
+  claim @gap == @compared.sum(each => each.gap * each.weight)
+  claim every each in @compared { each.weight == @method.weight(each.set.people.size) }
   claim @set_aside.is_empty() or @method.max_set is not none
   claim every each in @uncompared { each.set.has_obstacle(each.obstacle) }
-  claim counts_reassignments(@probability, @compared.map(each => each.set), @gap)
+  claim counts_reassignments(@probability, @compared.map(each => each.set), @method, @gap)
 
 // The numerator is the number of the sets' reassignments whose gap is at least as large as this
 // one, and the denominator is the number of all their reassignments.
-spec fn counts_reassignments(probability: Fraction, counted: [PaySet], gap: Int) -> Bool {
-  probability.numerator.value() == outcomes.as_large(sets.possible_gaps(counted), gap)
-    and probability.denominator.value() == sets.possible_gaps(counted).size
+spec fn counts_reassignments(
+  probability: Fraction,
+  counted: [PaySet],
+  method: Method,
+  gap: Int,
+) -> Bool {
+  probability.numerator.value() == outcomes.as_large(sets.possible_gaps(counted, method), gap)
+    and probability.denominator.value() == sets.possible_gaps(counted, method).size
 }
 
 spec fn is_set_aside(set: PaySet, method: Method) -> Bool {
@@ -60,8 +74,8 @@ pub fn run(people: [Person], take threshold: Threshold, method: Method) -> Revie
 
   // The probability is the same exact share if the sets that offer no comparison are counted too.
   spec kept = sets.split(people).filter(set => not is_set_aside(set, method))
-  spec possible = sets.possible_gaps(kept)
-  claim result.gap == kept.sum(set => set.actual_gap())
+  spec possible = sets.possible_gaps(kept, method)
+  claim result.gap == kept.sum(set => set.weighted_gap(method))
   claim result.probability.numerator.value() * possible.size
     == outcomes.as_large(possible, result.gap) * result.probability.denominator.value()
 
@@ -84,37 +98,43 @@ pub fn run(people: [Person], take threshold: Threshold, method: Method) -> Revie
     } else if method.is_too_large(set.people.size) {
       set_aside.push(SetAside { set, gap: ranks.gap(set.people) })
     } else {
-      compared.push(Compared { set, gap: ranks.gap(set.people) })
+      weight = method.weight(set.people.size)
+      compared.push(Compared { set, gap: ranks.gap(set.people), weight })
     }
   }
 
-  gap = compared.sum(each => each.gap)
-  probability = probability_of(compared, gap)
+  gap = compared.sum(each => each.weighted_gap())
+  probability = probability_of(compared, method, gap)
   proof {
     counted = compared.map(each => each.set)
-    sets.actual_gap_is_possible(counted)
-    outcomes.observed_is_counted(sets.possible_gaps(counted), gap)
-    sets.only_comparisons_matter(kept, gap)
+    sets.actual_gap_is_possible(method, counted)
+    outcomes.observed_is_counted(sets.possible_gaps(counted, method), gap)
+    sets.only_comparisons_matter(method, kept, gap)
   }
 
   is_flagged = threshold.is_met_by(probability)
   Review { method, compared, set_aside, uncompared, gap, probability, threshold, is_flagged }
 }
 
-fn probability_of(compared: [Compared], gap: Int) -> Fraction {
+fn probability_of(compared: [Compared], method: Method, gap: Int) -> Fraction {
   spec counted = compared.map(each => each.set)
-  claim counts_reassignments(result, counted, gap)
+  claim counts_reassignments(result, counted, method, gap)
 
-  shapes = compared.map(each => shape_of(each.set))
-  prove every at, shape in shapes { shape.gaps() == compared[at].set.possible_gaps() }
+  shapes = compared.map(each => shape_of(each.set, method))
+  prove every at, shape in shapes {
+    shape.gaps() == compared[at].set.possible_weighted_gaps(method)
+  }
+
   combined.probability(shapes, gap)
 }
 
-fn shape_of(set: PaySet) -> Shape {
-  claim result.gaps() == set.possible_gaps()
+// A gap is a sum of scores, so weighting the scores weights the gap of every reassignment.
+fn shape_of(set: PaySet, method: Method) -> Shape {
+  claim result.gaps() == set.possible_weighted_gaps(method)
 
+  weight = method.weight(set.people.size)
   Shape {
-    scores: set.people.map(person => ranks.score(person.pay, set.people)),
+    scores: set.people.map(person => ranks.score(person.pay, set.people) * weight),
     labels: set.headcount(:first),
   }
 }

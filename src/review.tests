@@ -8,7 +8,7 @@ type Pay = Int where 1 <= it <= 4
 data Row { job: Job, location: Location, is_first: Bool, pay: Pay }
 type Rows = List<Row> where it.size <= 11
 type SmallLimit = Int where 2 <= it <= 5
-data Options { max_set: SmallLimit? }
+data Options { is_weighted: Bool, max_set: SmallLimit? }
 
 fn run_at(people: [Person], threshold: Str, method: Method = Method {}) -> Review {
   run(people, Threshold.read(threshold) else panic("a test's threshold is valid"), method)
@@ -23,7 +23,10 @@ fn run_rows(rows: [Row], options: Options) -> Review {
       "{row.pay}",
     )
   )
-  run_at(people, "1/4", Method { max_set: options.max_set.map(limit => MaxSet(limit)) })
+  run_at(people, "1/4", Method {
+    is_weighted: options.is_weighted,
+    max_set: options.max_set.map(limit => MaxSet(limit)),
+  })
 }
 
 // The model follows the spec's words, and calls nothing of the program's. Bit i of a labeling says
@@ -47,7 +50,8 @@ fn half_ranks_above_middle(rows: [Row], row: Row) -> Int {
 // Returns how many times a set of this size counts in the overall gap.
 fn times_counted(size: Int, options: Options) -> Int {
   if options.max_set is some(limit) and size > limit { return 0 }
-  1
+  if not options.is_weighted { return 1 }
+  max((120.0 / F64(size + 1)).round().to_int() else panic("a weight is small"), 1)
 }
 
 // Returns the gap under each labeling that keeps every set's number of first labels.
@@ -99,6 +103,7 @@ test "swapping the labels and reversing the rows only turns the gap around" (
 }
 
 test "when pay has no link to the labels, at most the threshold's share of outcomes is flagged" {
+  method = Method { is_weighted: each(false, true) }
   pays = ["1", "2", "2", "3", "1", "1", "2", "5", "6"]
   var flagged = 0
   for labeling in 0..1 << pays.size {
@@ -114,7 +119,7 @@ test "when pay has no link to the labels, at most the threshold's share of outco
       )
     }
 
-    flagged += Int(run_at(people, "0.1").is_flagged)
+    flagged += Int(run_at(people, "0.1", method).is_flagged)
   }
 
   expect 0 < flagged <= (1 << pays.size) / 10

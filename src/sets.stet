@@ -2,6 +2,7 @@
 part proofs/sets
 
 import ./labelings
+import ./method { Method }
 import ./outcomes
 import ./people { Group, Person }
 import ./ranks
@@ -79,9 +80,18 @@ pub spec fn PaySet.possible_gaps(self) -> [Int] {
   labelings.gaps(@scores(), ranks.members(@people, :first).size)
 }
 
+pub spec fn PaySet.weighted_gap(self, method: Method) -> Int {
+  @actual_gap() * method.weight(@people.size)
+}
+
+// Every reassignment has the same weight as the real labels.
+pub spec fn PaySet.possible_weighted_gaps(self, method: Method) -> [Int] {
+  outcomes.scaled(@possible_gaps(), method.weight(@people.size))
+}
+
 // The overall gap under each reassignment. Each set's labels are dealt out apart from the others'.
-pub spec fn possible_gaps(all_sets: [PaySet]) -> [Int] {
-  outcomes.all_sums(all_sets.map(set => set.possible_gaps()))
+pub spec fn possible_gaps(all_sets: [PaySet], method: Method) -> [Int] {
+  outcomes.all_sums(all_sets.map(set => set.possible_weighted_gaps(method)))
 }
 
 pub spec fn PaySet.has_obstacle(self, obstacle: Obstacle) -> Bool {
