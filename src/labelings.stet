@@ -2,6 +2,7 @@
 // nothing with the code that counts them.
 part proofs/labelings
 
+import ./outcomes { scaled }
 import ./people { Group }
 
 // All the ways to give one of the two labels to each of `size` people.

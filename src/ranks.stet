@@ -1,6 +1,8 @@
 // Ranks pay within one set of people, from 1 for the lowest. People with equal pay share the mean
 // of the ranks that they cover. That may end in a half, so everything here is counted in half
 // ranks.
+part proofs/ranks
+
 import ./fraction { Fraction }
 import ./people { Group, Person }
 
@@ -58,19 +60,73 @@ pub fn gap(people: [Person]) -> Int {
     gap_counts_pairs(people)
   }
 
-  var by_pay = copy people
-  by_pay.sort_with((a, b) => a.pay.compare(b.pay) < 0)
-  people.filter(person => person.group == :first).sum(person => score_by_search(person.pay, by_pay))
+  // Comparing every pair would be too slow for a set that's set aside, which can be of any size.
+  by_pay = sorted_by_pay(people)
+  var total = 0
+  for done, person in people {
+    invariant total == net_pairs(members(people[..done], :first), people)
+
+    proof permutation_sum(by_pay, people, other => outcome(person.pay, other.pay))
+    if person.group == :first { total += score_by_search(person.pay, by_pay) }
+  }
+
+  total
 }
 
-// Finds a score without visiting everyone, for people who are in order of pay.
+spec fn is_sorted_by_pay(people: [Person]) -> Bool {
+  people.sorted((a, b) => a.pay.is_below(b.pay))
+}
+
+// This is a merge sort. `sort_with` isn't proved to sort by a comparison that could run out of
+// memory, as one that multiplies numbers of any size could.
+fn sorted_by_pay(people: [Person]) -> List<Person> {
+  claim is_permutation(result, people), is_sorted_by_pay(result)
+
+  if people.size < 2 { return people }
+  half = people.size / 2
+  prove people == people[..half] + people[half..]
+  merge_by_pay(sorted_by_pay(people[..half]), sorted_by_pay(people[half..]))
+}
+
+fn merge_by_pay(left: [Person], right: [Person]) -> List<Person> {
+  proved require is_sorted_by_pay(left), is_sorted_by_pay(right)
+  claim is_permutation(result, left + right), is_sorted_by_pay(result)
+
+  var merged = List<Person>(), i = 0, j = 0
+  while i < left.size or j < right.size {
+    invariant 0 <= i <= left.size, 0 <= j <= right.size
+    invariant is_permutation(merged, left[..i] + right[..j]), is_sorted_by_pay(merged)
+    invariant i == left.size or can_follow(merged, left[i])
+    invariant j == right.size or can_follow(merged, right[j])
+
+    proof takes_either(merged, left, right, i, j)
+    if j == right.size or (i < left.size and left[i].pay.compare(right[j].pay) <= 0) {
+      proof stays_sorted(merged, left[i])
+      merged.push(left[i])
+      i += 1
+    } else {
+      proof stays_sorted(merged, right[j])
+      merged.push(right[j])
+      j += 1
+    }
+  }
+
+  merged
+}
+
 fn score_by_search(pay: Fraction, by_pay: [Person]) -> Int {
-  proved require by_pay.sorted((a, b) => a.pay.is_below(b.pay))
+  proved require is_sorted_by_pay(by_pay)
   claim result == score_of(pay, by_pay)
 
-  paid_less = by_pay.partition_point(other => other.pay.compare(pay) < 0)
-  paid_more = by_pay.size - by_pay.partition_point(other => other.pay.compare(pay) <= 0)
-  paid_less - paid_more
+  ties_start = by_pay.partition_point(other => other.pay.compare(pay) < 0)
+  ties_end = by_pay.partition_point(other => other.pay.compare(pay) <= 0)
+  proof {
+    count_paid_less(pay, by_pay, ties_start)
+    count_paid_more(pay, by_pay, ties_end)
+    score_is_the_mean_rank(pay, by_pay)
+  }
+
+  ties_start - (by_pay.size - ties_end)
 }
 
 pub proof fn gap_counts_pairs(people: [Person]) {

@@ -1,6 +1,7 @@
 // Runs the whole test: ranks each set, combines the sets, and decides whether to flag the gap.
 import ./combined { Shape }
 import ./fraction { Fraction }
+import ./labelings
 import ./method { Method }
 import ./outcomes
 import ./people { Person }
@@ -61,6 +62,14 @@ spec fn is_compared(set: PaySet, method: Method) -> Bool {
   set.offers_comparison() and not is_set_aside(set, method)
 }
 
+// No set gets more or less of a say because of its labels or its pay, which would bias the test.
+pub proof fn only_size_decides(a: PaySet, b: PaySet, method: Method) {
+  require a.offers_comparison(), b.offers_comparison(), a.people.size == b.people.size
+
+  claim is_set_aside(a, method) == is_set_aside(b, method)
+  claim a.weighted_gap(method) * b.actual_gap() == b.weighted_gap(method) * a.actual_gap()
+}
+
 pub fn run(people: [Person], take threshold: Threshold, method: Method) -> Review {
   claim result.threshold == threshold, result.method == method
 
@@ -92,6 +101,7 @@ pub fn run(people: [Person], take threshold: Threshold, method: Method) -> Revie
       == all_sets[..done].filter(each => is_set_aside(each, method))
     invariant uncompared.map(each => each.set)
       == all_sets[..done].filter(each => not each.offers_comparison())
+    invariant every each in compared { each.weight == method.weight(each.set.people.size) }
 
     if set.obstacle() is some(obstacle) {
       uncompared.push(Uncompared { set, obstacle })
@@ -107,6 +117,11 @@ pub fn run(people: [Person], take threshold: Threshold, method: Method) -> Revie
   probability = probability_of(compared, method, gap)
   proof {
     counted = compared.map(each => each.set)
+    prove every each in compared { each.weight == method.weight(each.set.people.size) }
+    prove every each in compared { each.gap * each.weight == each.set.weighted_gap(method) }
+    prove gap == compared.sum(each => each.gap * each.weight)
+    prove gap == counted.sum(set => set.weighted_gap(method))
+    prove counted == kept.filter(set => set.offers_comparison())
     sets.actual_gap_is_possible(method, counted)
     outcomes.observed_is_counted(sets.possible_gaps(counted, method), gap)
     sets.only_comparisons_matter(method, kept, gap)
@@ -133,8 +148,11 @@ fn shape_of(set: PaySet, method: Method) -> Shape {
   claim result.gaps() == set.possible_weighted_gaps(method)
 
   weight = method.weight(set.people.size)
-  Shape {
-    scores: set.people.map(person => ranks.score(person.pay, set.people) * weight),
-    labels: set.headcount(:first),
+  scores = set.people.map(person => ranks.score(person.pay, set.people) * weight)
+  proof {
+    prove scores == outcomes.scaled(set.scores(), weight)
+    labelings.gaps_scale_with_scores(set.scores(), set.headcount(:first), weight)
   }
+
+  Shape { scores, labels: set.headcount(:first) }
 }

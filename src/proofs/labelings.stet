@@ -142,3 +142,20 @@ pub proof fn zero_scores_have_no_gap(scores: [Int], labels: Int) {
     zero_scores_have_no_gap(scores[..scores.size - 1], labels - 1)
   }
 }
+
+pub proof fn gaps_scale_with_scores(scores: [Int], labels: Int, weight: Int) {
+  claim gaps(scaled(scores, weight), labels) == scaled(gaps(scores, labels), weight)
+
+  if scores.last() is some(last) {
+    others = scores[..scores.size - 1]
+    split_on_last(scores, labels)
+    split_on_last(scaled(scores, weight), labels)
+    gaps_scale_with_scores(others, labels, weight)
+    gaps_scale_with_scores(others, labels - 1, weight)
+    prove scaled(scores, weight)[..others.size] == scaled(others, weight)
+    prove scaled(gaps(others, labels - 1), weight).map(gap => gap + last * weight)
+      == scaled(gaps(others, labels - 1).map(gap => gap + last), weight)
+  } else {
+    nobody_has_no_gap(labels)
+  }
+}
