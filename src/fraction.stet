@@ -9,10 +9,6 @@ pub spec fn Fraction.is_below(self, other: Fraction) -> Bool {
   @numerator.value() * other.denominator.value() < other.numerator.value() * @denominator.value()
 }
 
-pub proof fn order_is_total(low: Fraction, other: Fraction, high: Fraction) {
-  claim if low.is_below(high) { low.is_below(other) or other.is_below(high) }
-}
-
 // Returns -1, 0 or 1, as this number is below, equal to or above the other.
 pub fn Fraction.compare(self, other: Fraction) -> Int {
   claim result == if @is_below(other) { -1 } else if other.is_below(self) { 1 } else { 0 }

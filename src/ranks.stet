@@ -66,7 +66,6 @@ pub fn gap(people: [Person]) -> Int {
   for done, person in people {
     invariant total == net_pairs(members(people[..done], :first), people)
 
-    proof permutation_sum(by_pay, people, other => outcome(person.pay, other.pay))
     if person.group == :first { total += score_by_search(person.pay, by_pay) }
   }
 
@@ -84,7 +83,6 @@ fn sorted_by_pay(people: [Person]) -> List<Person> {
 
   if people.size < 2 { return people }
   half = people.size / 2
-  prove people == people[..half] + people[half..]
   merge_by_pay(sorted_by_pay(people[..half]), sorted_by_pay(people[half..]))
 }
 
@@ -94,7 +92,6 @@ fn merge_by_pay(left: [Person], right: [Person]) -> List<Person> {
 
   var merged = List<Person>(), i = 0, j = 0
   while i < left.size or j < right.size {
-    invariant 0 <= i <= left.size, 0 <= j <= right.size
     invariant is_permutation(merged, left[..i] + right[..j]), is_sorted_by_pay(merged)
     invariant i == left.size or can_follow(merged, left[i])
     invariant j == right.size or can_follow(merged, right[j])
@@ -105,7 +102,7 @@ fn merge_by_pay(left: [Person], right: [Person]) -> List<Person> {
       merged.push(left[i])
       i += 1
     } else {
-      proof stays_sorted(merged, right[j])
+      proof stays_sorted(merged, right[j])  // The reason is the same on either side.
       merged.push(right[j])
       j += 1
     }

@@ -152,10 +152,5 @@ pub proof fn gaps_scale_with_scores(scores: [Int], labels: Int, weight: Int) {
     split_on_last(scaled(scores, weight), labels)
     gaps_scale_with_scores(others, labels, weight)
     gaps_scale_with_scores(others, labels - 1, weight)
-    prove scaled(scores, weight)[..others.size] == scaled(others, weight)
-    prove scaled(gaps(others, labels - 1), weight).map(gap => gap + last * weight)
-      == scaled(gaps(others, labels - 1).map(gap => gap + last), weight)
-  } else {
-    nobody_has_no_gap(labels)
   }
 }

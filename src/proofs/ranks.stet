@@ -9,9 +9,7 @@ proof fn stays_sorted(by_pay: [Person], next: Person) {
 
   claim is_sorted_by_pay(by_pay + [next])
 
-  prove every at in 0..by_pay.size { not next.pay.is_below(by_pay[at].pay) } by {
-    fraction.order_is_total(next.pay, by_pay[by_pay.size - 1].pay, by_pay[at].pay)
-  }
+  prove every at in 0..by_pay.size { not next.pay.is_below(by_pay[at].pay) }
 }
 
 proof fn takes_either(merged: [Person], left: [Person], right: [Person], i: Size, j: Size) {
@@ -24,9 +22,6 @@ proof fn takes_either(merged: [Person], left: [Person], right: [Person], i: Size
   claim if j < right.size {
     is_permutation(merged + [right[j]], left[..i] + right[..j + 1])
   }
-
-  if i < left.size { prove left[..i + 1] == left[..i] + [left[i]] }
-  if j < right.size { prove right[..j + 1] == right[..j] + [right[j]] }
 }
 
 // In a sorted list, the people on either side of a position say how many are paid less, or more.
@@ -37,13 +32,7 @@ proof fn count_paid_less(pay: Fraction, by_pay: [Person], end: Int) {
 
   claim by_pay.count(other => other.pay.is_below(pay)) == end
 
-  prove every at in 0..by_pay.size { by_pay[at].pay.is_below(pay) == (at < end) } by {
-    if at < end {
-      fraction.order_is_total(by_pay[end - 1].pay, by_pay[at].pay, pay)
-    } else {
-      fraction.order_is_total(by_pay[at].pay, by_pay[end].pay, pay)
-    }
-  }
+  prove every at in 0..by_pay.size { by_pay[at].pay.is_below(pay) == (at < end) }
 
   count_of_run(by_pay, other => other.pay.is_below(pay), 0, end)
 }
@@ -55,13 +44,7 @@ proof fn count_paid_more(pay: Fraction, by_pay: [Person], start: Int) {
 
   claim by_pay.count(other => pay.is_below(other.pay)) == by_pay.size - start
 
-  prove every at in 0..by_pay.size { pay.is_below(by_pay[at].pay) == (at >= start) } by {
-    if at < start {
-      fraction.order_is_total(pay, by_pay[start - 1].pay, by_pay[at].pay)
-    } else {
-      fraction.order_is_total(pay, by_pay[at].pay, by_pay[start].pay)
-    }
-  }
+  prove every at in 0..by_pay.size { pay.is_below(by_pay[at].pay) == (at >= start) }
 
   count_of_run(by_pay, other => pay.is_below(other.pay), start, by_pay.size)
 }
