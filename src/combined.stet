@@ -170,10 +170,10 @@ fn common_divisor(a: Int, b: Int) -> Int {
 // Coefficient k counts the gap that's k steps above the lowest.
 fn Factor.power(self, field: Field, step: Int) -> Power {
   proved require step > 0, @moves_by(step)
-  claim result.base.counts_terms(field), @is_written_as(result, step)
+  claim result.base.counts_terms(field), result.base.keeps_stride(), @is_written_as(result, step)
 
   lowest = @lowest_gap()
-  var base = List<Residue>()
+  var base = List<Residue>(), stride = 0
   proof modular.zero_is_zero(field)
   for gap, count in @tally {
     invariant every seen, _ in @tally {
@@ -185,14 +185,25 @@ fn Factor.power(self, field: Field, step: Int) -> Power {
       field.stands_for(base[k], if _rest.has(seen) { 0 } else { tally.count_at(@tally, seen) })
     }
 
+    invariant every divisor: Int {
+      if divides(divisor, stride) {
+        every seen, _ in @tally {
+          _rest.has(seen) or divides(divisor, steps_up(seen, lowest, step))
+        }
+      }
+    }
+
     at = (gap - lowest) / step
     prove at == steps_up(gap, lowest, step)
     base.grow_to(at + 1, 0)
     base[at] = field.of_nat(count)
+    stride = common_divisor(stride, at)
   }
 
   proof {
     prove every gap in @shape.gaps() { gap >= lowest and divides(step, gap - lowest) }
+    prove stride <= 1 or divides(stride, stride)
+    prove stride <= 1 or every gap in @shape.gaps() { divides(stride, steps_up(gap, lowest, step)) }
     prove every k in 0..base.size {
       tally.count_at(@tally, gap_at(k, lowest, step))
         == @shape.gaps().map(gap => steps_up(gap, lowest, step)).count_of(k)
@@ -204,7 +215,7 @@ fn Factor.power(self, field: Field, step: Int) -> Power {
 
   terms: ProofOnly<Outcomes> =
     proof_only(Outcomes { list: @shape.gaps().map(gap => steps_up(gap, lowest, step)) })
-  Power { base: Polynomial { coefficients: base, terms }, exponent: @copies }
+  Power { base: Polynomial { coefficients: base, terms, stride }, exponent: @copies }
 }
 
 fn count_as_large(field: Field, factors: [Factor], observed_gap: Int) -> Residue {

@@ -4,11 +4,18 @@ part proofs/polynomials
 
 import big
 import ./modular { Field, Number, Residue }
-import ./outcomes { Outcomes, all_sums, repeated, sums }
+import ./outcomes { Outcomes, all_sums, repeated, scaled, sums }
 
 // The coefficients go from the constant term up, and there's at least one. To a proof, it's the sum
 // of x^n for each n in `terms`, so the terms of a product are the `sums` of its factors' terms.
-pub data Polynomial { coefficients: List<Residue>, terms: ProofOnly<Outcomes> }
+pub data Polynomial { coefficients: List<Residue>, terms: ProofOnly<Outcomes>, stride: Int = 1 }
+
+// Each term's degree is a multiple of the stride, so the coefficients in between are zero.
+pub spec fn Polynomial.keeps_stride(self) -> Bool {
+  opaque
+
+  @stride <= 1 or every term in @terms.list { term % @stride == 0 }
+}
 
 pub data Power { base: Polynomial, exponent: Size }
 
@@ -32,6 +39,7 @@ type Transform { field: Field, roots: List<Residue>, inverse_roots: List<Residue
 // Returns the product of the powers.
 pub fn expand(field: Field, powers: [Power]) -> Polynomial {
   proved require field.has_roots(), every power in powers { power.base.counts_terms(field) }
+  proved require every power in powers { power.base.keeps_stride() }
   claim result.counts_terms(field)
   claim is_permutation(result.terms.list, terms_of_product(powers))
 
@@ -50,8 +58,13 @@ pub fn expand(field: Field, powers: [Power]) -> Polynomial {
       is_permutation(product.terms.list, raised_down_to(powers, bit))
 
     bases = powers.filter(power => (power.exponent >> bit) & 1 == 1).map(power => power.base)
-    multiplier = transform.multiply_all(bases)
-    proof one_more_bit(powers, bit, product.terms.list, multiplier.terms.list)
+    by_stride = bases.sorted_by(base => base.stride)
+    multiplier = transform.multiply_all(by_stride)
+    proof {
+      order_of_factors_is_ignored(by_stride, bases_with_bit(powers, bit))
+      one_more_bit(powers, bit, product.terms.list, multiplier.terms.list)
+    }
+
     product = transform.multiply(product, multiplier, squares_first: true)
   }
 
@@ -95,14 +108,74 @@ fn Transform.new(field: Field, max_size: Int) -> Transform {
 }
 
 fn Transform.multiply_all(self, factors: [Polynomial]) -> Polynomial {
-  proved require every factor in factors { factor.counts_terms(@field) }
+  proved require every factor in factors { factor.counts_terms(@field) and factor.keeps_stride() }
   claim result.counts_terms(@field), result.terms.list == terms_of_all(factors)
 
   proof halves_multiply(factors, factors.size / 2)
   if factors.is_empty() { return one(@field) }
   if factors.size == 1 { return factors[0] }
+
+  // A weighted set's coefficients are mostly zeros, and it's much faster to multiply without them.
+  stride = factors[0].stride
+  if stride > 1 and factors.all(factor => factor.stride == stride) {
+    squeezed = factors.map(factor => factor.squeezed())
+    proof product_spreads(squeezed, factors, stride)
+    return @multiply_all(squeezed).spread(stride)
+  }
+
   half = factors.size / 2
   @multiply(@multiply_all(factors[..half]), @multiply_all(factors[half..]))
+}
+
+// Writes x for x^stride.
+fn Polynomial.squeezed(self) -> Polynomial {
+  proved require @stride > 1, @keeps_stride()
+  claim scaled(result.terms.list, @stride) == @terms.list, result.keeps_stride()
+  claim every field: Field {
+    if @counts_terms(field) { result.counts_terms(field) }
+  }
+
+  size = (@coefficients.size - 1) / @stride + 1
+  spec terms = @terms.list.map(term => term / @stride)
+  prove scaled(terms, @stride) == @terms.list
+  prove every degree in 0..size {
+    terms.count_of(degree) == @terms.list.count_of(degree * @stride)
+  } by {
+    outcomes.count_in_scaled(terms, @stride, degree * @stride)
+  }
+
+  Polynomial {
+    coefficients: List.filled_by(size, degree => @coefficients[degree * @stride]),
+    terms: proof_only(Outcomes { list: terms }),
+  }
+}
+
+// Writes x^stride for x.
+fn Polynomial.spread(self, stride: Int) -> Polynomial {
+  proved require stride > 1
+  claim result.terms.list == scaled(@terms.list, stride)
+  claim every field: Field {
+    if @counts_terms(field) { result.counts_terms(field) }
+  }
+
+  size = (@coefficients.size - 1) * stride + 1
+  spec terms = scaled(@terms.list, stride)
+  prove every degree in 0..size {
+    terms.count_of(degree)
+      == if degree % stride == 0 { @terms.list.count_of(degree / stride) } else { 0 }
+  } by {
+    outcomes.count_in_scaled(@terms.list, stride, degree)
+  }
+
+  prove every field: Field { field.stands_for(0, 0) } by { modular.zero_is_zero(field) }
+  Polynomial {
+    coefficients: List.filled_by(size, degree => if degree % stride == 0 {
+      @coefficients[degree / stride]
+    } else {
+      0
+    }),
+    terms: proof_only(Outcomes { list: terms }),
+  }
 }
 
 // Returns a * b, or a * a * b if `squares_first` is true.

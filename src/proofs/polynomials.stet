@@ -565,6 +565,35 @@ proof fn halves_multiply(factors: [Polynomial], half: Int) {
   if factors.size == 1 { outcomes.zero_adds_nothing(factors[0].terms.list) }
 }
 
+proof fn order_of_factors_is_ignored(a: [Polynomial], b: [Polynomial]) {
+  require is_permutation(a, b)
+
+  claim is_permutation(terms_of_all(a), terms_of_all(b))
+
+  permutation_map(a, b, factor => factor.terms.list)
+  outcomes.all_sums_ignore_order(
+    a.map(factor => factor.terms.list),
+    b.map(factor => factor.terms.list),
+  )
+}
+
+proof fn product_spreads(squeezed: [Polynomial], factors: [Polynomial], stride: Int) {
+  require squeezed.size == factors.size
+  require every at, factor in factors {
+    factor.terms.list == scaled(squeezed[at].terms.list, stride)
+  }
+
+  claim terms_of_all(factors) == scaled(terms_of_all(squeezed), stride)
+
+  last = factors.size - 1
+  if last >= 0 {
+    product_spreads(squeezed[..last], factors[..last], stride)
+    prove terms_of_all(factors) == sums(terms_of_all(factors[..last]), factors[last].terms.list)
+    prove terms_of_all(squeezed) == sums(terms_of_all(squeezed[..last]), squeezed[last].terms.list)
+    outcomes.sums_of_scaled(terms_of_all(squeezed[..last]), squeezed[last].terms.list, stride)
+  }
+}
+
 proof fn nothing_is_raised_yet(powers: [Power], bits: Int) {
   require 0 <= bits < 64, every power in powers { power.exponent >> bits == 0 }
 
@@ -642,11 +671,16 @@ proof fn squares_regroup(aac: [Int], a: [Int], b: [Int], c: [Int], d: [Int]) {
 
 proof fn one_more_bit(powers: [Power], bit: Int, product: [Int], multiplier: [Int]) {
   require 0 <= bit < 63, is_permutation(product, raised_down_to(powers, bit + 1))
-  require multiplier == terms_of_all(bases_with_bit(powers, bit))
+  require is_permutation(multiplier, terms_of_all(bases_with_bit(powers, bit)))
 
   claim is_permutation(sums(sums(product, product), multiplier), raised_down_to(powers, bit))
 
   before = raised_down_to(powers, bit + 1)
   squared_and_multiplied(powers, bit)
-  outcomes.sums_ignore_order(sums(product, product), multiplier, sums(before, before), multiplier)
+  outcomes.sums_ignore_order(
+    sums(product, product),
+    multiplier,
+    sums(before, before),
+    terms_of_all(bases_with_bit(powers, bit)),
+  )
 }
