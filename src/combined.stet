@@ -238,7 +238,6 @@ fn count_as_large(field: Field, factors: [Factor], observed_gap: Int) -> Residue
       step,
       observed_gap,
     )
-    modular.zero_is_zero(field)
   }
 
   var sum: Residue = 0

@@ -137,11 +137,8 @@ fn Polynomial.squeezed(self) -> Polynomial {
 
   size = (@coefficients.size - 1) / @stride + 1
   spec terms = @terms.list.map(term => term / @stride)
-  prove scaled(terms, @stride) == @terms.list
   prove every degree in 0..size {
     terms.count_of(degree) == @terms.list.count_of(degree * @stride)
-  } by {
-    outcomes.count_in_scaled(terms, @stride, degree * @stride)
   }
 
   Polynomial {
@@ -163,11 +160,8 @@ fn Polynomial.spread(self, stride: Int) -> Polynomial {
   prove every degree in 0..size {
     terms.count_of(degree)
       == if degree % stride == 0 { @terms.list.count_of(degree / stride) } else { 0 }
-  } by {
-    outcomes.count_in_scaled(@terms.list, stride, degree)
   }
 
-  prove every field: Field { field.stands_for(0, 0) } by { modular.zero_is_zero(field) }
   Polynomial {
     coefficients: List.filled_by(size, degree => if degree % stride == 0 {
       @coefficients[degree / stride]

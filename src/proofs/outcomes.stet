@@ -159,24 +159,10 @@ pub proof fn observed_is_counted(list: [Int], observed: Int) {
   claim if observed == 0 { as_large(list, observed) == list.size }
 }
 
-pub proof fn count_in_scaled(a: [Int], factor: Int, x: Int) {
-  require factor > 0
-
-  claim scaled(a, factor).count_of(x) == if x % factor == 0 { a.count_of(x / factor) } else { 0 }
-
-  if a.last() is some(last) {
-    count_in_scaled(a[..a.size - 1], factor, x)
-    prove (last * factor == x) == (x % factor == 0 and last == x / factor)
-  }
-}
-
 pub proof fn sums_of_scaled(a: [Int], b: [Int], factor: Int) {
   claim sums(scaled(a, factor), scaled(b, factor)) == scaled(sums(a, b), factor)
 
-  if b.last() is some(last) {
-    sums_of_scaled(a, b[..b.size - 1], factor)
-    prove scaled(a.map(x => x + last), factor) == scaled(a, factor).map(x => x + last * factor)
-  }
+  if b.last() is some(last) { sums_of_scaled(a, b[..b.size - 1], factor) }
 }
 
 proof fn any_choice_can_be_last(choices: [List<Int>], at: Int) {
@@ -185,11 +171,7 @@ proof fn any_choice_can_be_last(choices: [List<Int>], at: Int) {
   claim is_permutation(all_sums(choices), sums(all_sums(choices.without(at)), choices[at]))
 
   (before, after) = (choices[..at], choices[at + 1..])
-  prove choices == choices[..at + 1] + after
-  prove choices.without(at) == before + after
-  prove all_sums(choices[..at + 1]) == sums(all_sums(before), choices[at])
   all_sums_of_joined(choices[..at + 1], after)
-  all_sums_of_joined(before, after)
   last_two_swap(all_sums(before), choices[at], all_sums(after))
 }
 

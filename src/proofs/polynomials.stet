@@ -570,7 +570,6 @@ proof fn order_of_factors_is_ignored(a: [Polynomial], b: [Polynomial]) {
 
   claim is_permutation(terms_of_all(a), terms_of_all(b))
 
-  permutation_map(a, b, factor => factor.terms.list)
   outcomes.all_sums_ignore_order(
     a.map(factor => factor.terms.list),
     b.map(factor => factor.terms.list),
