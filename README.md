@@ -26,6 +26,8 @@ always a decimal point, so remove any that separate thousands.
 | Option | |
 |-|-|
 | `--threshold P` | Required, so choose it before you look. It's between 0 and 1, such as `0.05` or `1/60`. |
+| `--weighted` | Give large sets less weight. |
+| `--max-set N` | Set aside each set of more than N people that offers a comparison. N is at least 2. |
 | `--top N` | How many contributing sets to list in each direction. The default is 10. |
 | `--all-digits` | Print the counts of reassignments even if they have over 30 digits. |
 
@@ -33,12 +35,29 @@ It exits with 0 after a report, flagged or not, with 1 for a mistake in the data
 option or a file that can't be read, and with 3 if the report couldn't be written. A closed pipe,
 as with `| head`, ends it quietly with 141.
 
+## When large sets drown small teams
+With neither option, every pair of colleagues counts once, so one large set can hide a gap that many
+small teams share. **Choose both options, and N, before you look,** like the threshold. If you try
+several and keep the one that flags, the probability no longer means what it says.
+
+`--weighted` helps when sets differ in size and you want them all tested. A set of n people weighs
+120 / (n + 1), rounded with halves up, and at least 1. These are van Elteren's weights, made whole so
+that the count stays exact. So 2 people weigh 40, 15 weigh 8, and 80 or more weigh 1. Since weights
+stop at 1, a set of several hundred can still outweigh the small teams. Thirty teams of four, with
+both F paid lowest in each, give 9e-24. Adding a set of 120 with no gap makes that 0.76, or 9e-9 with
+weights. With a set of 300 instead, even the weighted probability is 0.06.
+
+`--max-set N` helps when a set is that large, or too slow to count. A set that's set aside is listed
+with its headcounts, its unweighted gap and the group that ranks lower there. It isn't tested, so the
+result says nothing about it. The two options can be used together.
+
 ## The test
 This is a two-sided, stratified Wilcoxon rank-sum test. A *set* is everyone with one job and location.
 
 1. Pay is ranked within each set, from 1 for the lowest. Equal pay shares the mean rank.
 2. A set's gap is how far a group's rank sum is from what its headcount would give on average. The
-   overall gap adds these up, so gaps in opposite directions cancel.
+   overall gap adds these up, so gaps in opposite directions cancel. With `--weighted`, each is first
+   multiplied by its set's weight.
 3. A reassignment deals each set's labels out again among that set's people. The probability is the
    share of all reassignments whose overall gap is at least as far from zero.
 
@@ -50,31 +69,43 @@ One large set is slower. With balanced groups, 200 people take 4 s and 400 take 
 1,000 are beyond most machines. It warns of such a set before it starts counting. Many sets of middle
 size are slow too, and get no warning: 500 sets of 40 take 20 s.
 
+`--weighted` makes many small sets slower: those 25,000 people take about 15 s, and the slowest such
+file that was tried took 38 s and 330 MB. A set of 20,000 that's set aside adds a tenth of a second.
+
 ## What's proved and what's tested
-Proved, for every run that finishes:
+Proved, for every run that finishes, with either option, both or neither:
 - The whole input goes to the CSV reader. Each row that it gives, apart from the header and blank
   rows, is as wide as the header and becomes one person with that row's job, location and pay. Their
   group has that row's label, even after the labels are put in order.
 - Spellings that count as one name never make two sets or two groups.
 - Pay and the threshold are read as exactly the numbers that were written.
 - Each person is in exactly one set, with everyone who has their job and location and nobody else.
-- Each set is compared or recorded as offering no comparison, for a reason that's true of it. Leaving
-  the latter out changes neither the gap nor the probability.
+- Each set is compared, recorded as set aside, or recorded as offering no comparison for a reason
+  that's true of it, and only one of those. Leaving the last kind out changes neither the gap nor the
+  probability.
+- A set is set aside exactly when it offers a comparison and has more people than `--max-set`. A
+  compared set's weight is the one above, or 1 without `--weighted`. So among sets that offer a
+  comparison, size alone decides both. No weight erases a set's gap or turns it around.
 - Equal pay gets equal rank, and higher pay gets a higher rank.
 - A set's gap is half the difference between the pairs of colleagues in which a group is paid more
-  and those in which it's paid less. The overall gap is the sum of the sets' gaps.
+  and those in which it's paid less. That goes for a set that's set aside too. The overall gap is the
+  sum of the compared sets' gaps, each times its weight.
 - The two counts behind the probability are exact, at any size. One is the number of ways to deal each
-  compared set's labels out again within that set, and the other is how many of those give a gap at
-  least as large. The probability is never zero.
+  compared set's labels out again within that set, and the other is how many of those give an overall
+  gap at least as large, under the same weights. The probability is never zero.
 - A gap is flagged exactly when that probability is at or below the threshold that was given, and a
   gap of zero never is.
-- The sentence about the overall gap names the group that ranks lower. Each table of contributors is
-  given all the sets in which the group in its heading ranks lower and no others, in order of their gaps.
+- The sentence about the overall gap names the group that ranks lower by that gap. Each table of
+  contributors is given all the compared sets in which the group in its heading ranks lower and no
+  others, in order of their gaps times their weights.
+- If any sets are set aside, their table is given them all. The word for who ranks lower in each is
+  the right label, or "neither".
 - If a report is made and the exit code is 0, all of it was printed.
 
 To check what the probability is claimed to be, read the claims in src/review.stet, and the
-definitions that they use in src/sets.stet, src/ranks.stet, src/labelings.stet and src/outcomes.stet.
-The lemmas in src/proofs/ needn't be read. The proofs rely on the claims of Stet's own libraries.
+definitions that they use in src/method.stet, src/sets.stet, src/ranks.stet, src/labelings.stet and
+src/outcomes.stet. The lemmas in src/proofs/ needn't be read. The proofs rely on the claims of Stet's
+own libraries.
 
 Checked on every run, which stops without a report if a check fails:
 - Each reciprocal modulo a prime really is one. The proof of the counts rests on this check, since the
@@ -82,8 +113,8 @@ Checked on every run, which stops without a report if a check fails:
 - The count is worked out with a spare prime, and isn't above the total.
 
 Only tested:
-- That a run finishes and passes those checks, that a valid file or threshold is accepted, and what a
-  refusal says.
+- That a run finishes and passes those checks, that a valid file or option is accepted, and what a
+  refusal says. Which sets get a warning about time.
 - Splitting the file into rows and cells, which spellings count as the same name, and that a blank
   name is refused.
 - Putting the report together: that each part is in it, its other words, the rows and cells of its
@@ -92,5 +123,6 @@ Only tested:
 
 Tests also check the probability without the claims' definitions. They try every reassignment of up
 to 11 people, and test/independent.py compares the built program with exact counts of its own: for 400
-small sets, for 20,000 pairs, and for a few sets of 50 to 150, with ties, among many small ones. At
-100,000 people it checks the total exactly, and the probability only against the normal curve.
+small sets, for 20,000 pairs, for a few sets of 50 to 150, with ties, among many small ones, and with
+each option and both, for sets of up to 250. At 100,000 people, and at 25,000 with weights, it checks
+the total exactly, and the probability only against the normal curve.
