@@ -1,7 +1,9 @@
 # Notes
 
 ## Open questions
-None.
+- Should two currency signs in one job and location be accepted? Nothing is converted, so ¥9,800,000
+  would rank above $100,000, and $100 would tie with €100, against rules 2 and 6. So for now such a
+  file is still refused, if that set has both groups. Different sets may have different signs.
 
 ## Rules that must always hold
 1. A label is only ever reassigned among people in the same job and location.
@@ -15,6 +17,8 @@ None.
 6. The report never names the wrong group as ranking lower, and never claims a cause.
 7. A set's weight, and whether a set that offers a comparison is set aside, never depend on who in it
    has which label or pay.
+8. Pay is read as exactly the number that was written, to its last digit, however it's formatted.
+9. No message repeats anyone's pay.
 
 ## Other rules
 - With `--weighted`, a compared set of n people weighs 120 / (n + 1), rounded with halves up, and at
@@ -27,8 +31,14 @@ None.
 - Jobs, locations and labels are compared without their case, the spaces around them or invisible
   characters, and any run of spaces counts as one. Accents and full-width letters do count, and so
   does the Turkish dotted or dotless i: "İzmir" and "izmir" are two locations.
-- A blank cell in one of the four columns, or pay with a sign, a currency or a comma, refuses the
-  whole file. Pay of zero is accepted, and a row with nothing in any cell is skipped.
+- Pay may begin with one of `$`, `€`, `£` and `¥`, and then any number of ordinary spaces (U+0020, so
+  no tab or no-break space). Commas may separate thousands before the point: the first group has one
+  to three digits and doesn't begin with 0, and the others have three. The threshold takes neither.
+- Pay with no sign is taken to be in its colleagues' currency. A set with only one group is never
+  ranked, so it may have several signs.
+- A blank cell in one of the four columns, or pay in any other form, refuses the whole file. The
+  message about bad pay has no sample amount, which could be someone's. Pay of zero is accepted, and a
+  row with nothing in any cell is skipped.
 - A file with no people, or with only one label, is refused.
 - The header is the first row that isn't blank. It's refused if it repeats one of the four columns, and
   so is a later row that isn't blank and has another number of cells.
