@@ -3,6 +3,7 @@
 import csv
 import unicode
 import ./fraction { Fraction }
+import ./pay
 import ./people { Group, Person }
 
 // `labels` has the first group's label and then the second's, in alphabetical order.
@@ -23,7 +24,7 @@ pub type Problem =
 
 pub fn Roster.label(self, group: Group) -> Str { @labels[Int(group)] }
 
-// No message repeats a cell of the pay column.
+// No message repeats a cell of the pay column, or gives a sample amount that could be someone's.
 pub fn Problem.message(self) -> Text {
   match self {
     :not_utf8 => "the file isn't UTF-8 text"
@@ -31,7 +32,7 @@ pub fn Problem.message(self) -> Text {
     :missing_column(column) => "the header has no {column.name} column. It needs job, location, group and pay, separated by commas"
     :repeated_column(column) => "the header has more than one {column.name} column"
     :blank_cell(line, column) => "line {line}: {column.name} is blank"
-    :bad_pay(line) => "line {line}: pay has to be a plain number such as 52000 or 18.75, with no sign, currency or commas"
+    :bad_pay(line) => "line {line}: pay has to be digits, with an optional decimal point and optional commas between the thousands before it"
     :third_label(line, labels) =>
       "line {line}: there can only be two group labels, but there are three: {labels.join(", ")}"
     :one_label(label) => "there have to be two group labels, but every row has {label}"
@@ -138,8 +139,7 @@ fn read_row(reader: csv.Reader, header: Header) -> Row {
     result.job == unicode.trim(reader.row[header.positions[Int(Column.job)]])
       and result.location == unicode.trim(reader.row[header.positions[Int(Column.location)]])
       and result.label == unicode.trim(reader.row[header.positions[Int(Column.group)]])
-      and fraction.read_decimal(unicode.trim(reader.row[header.positions[Int(Column.pay)]]))
-        == result.pay
+      and pay.read(unicode.trim(reader.row[header.positions[Int(Column.pay)]])) == result.pay
   }
 
   if reader.row.size != header.names.size {
@@ -149,8 +149,8 @@ fn read_row(reader: csv.Reader, header: Header) -> Row {
   job = cell(reader, header, :job)
   location = cell(reader, header, :location)
   label = cell(reader, header, :group)
-  pay = fraction.read_decimal(cell(reader, header, :pay)) else fail Problem.bad_pay(reader.line)
-  Row { job, location, label, pay }
+  amount = pay.read(cell(reader, header, :pay)) else fail Problem.bad_pay(reader.line)
+  Row { job, location, label, pay: amount }
 }
 
 spec fn skips_only_blank_rows() -> Bool {

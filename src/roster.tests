@@ -14,6 +14,11 @@ test "columns are found by name, and others are ignored" {
     == [person("Nurse, night", "Oslo", :first, "10.50"), person("Cook", "Rio", :second, "9")]
 }
 
+test "pay with commas is read from a quoted cell" {
+  expect read("{header}Cook,Rio,F,\"52,000.50\"\nCook,Rio,M,9").people
+    == [person("Cook", "Rio", :first, "52000.50"), person("Cook", "Rio", :second, "9")]
+}
+
 test "labels are in alphabetical order, whichever comes first" {
   roster = read("{header}Cook,Rio,Men,9\nCook,Rio,female,8\n")
   expect roster.label(:first) == "female" and roster.label(:second) == "Men"
@@ -141,7 +146,7 @@ test "a row that can't be used is refused by its line" {
   expect refusal("{start}a, ,F,3") == "line 4: location is blank"
   expect refusal("{start}a,b,,3") == "line 4: group is blank"
   expect refusal("{start}a,b,F,") == "line 4: pay is blank"
-  expect read("{start}a,b,F,{each("-3", "\"52,000\"", "n/a")}") fails :bad_pay(4)
+  expect read("{start}a,b,F,{each("-3", "\"52,00\"", "n/a")}") fails :bad_pay(4)
   expect refusal("{start}a,b,X,3")
     == "line 4: there can only be two group labels, but there are three: F, M, X"
   expect read("{start}{each("a,b,F,52,000", "a,b,F", "a,\"b,F,1")}") fails :bad_csv(csv.ParseError {
