@@ -1,4 +1,6 @@
-fn plain(number: Str) -> Fraction { fraction.read_decimal(number) else panic("that's a decimal") }
+fn plain(number: Str, currency: Currency? = none) -> Pay {
+  Pay { currency, amount: fraction.read_decimal(number) else panic("that's a decimal") }
+}
 
 test "commas may separate thousands" {
   expect read("1,000") == plain("1000")
@@ -22,4 +24,19 @@ test "plain pay is read as a plain decimal" {
 
 test "any amount reads back with its commas" (whole: u32, cents: u8) {
   expect read("{Int(whole).with_commas()}.{cents}") == plain("{whole}.{cents}")
+}
+
+test "pay may begin with a currency sign, and then spaces" {
+  (sign, currency) =
+    each(("$", Currency.dollar), ("€", Currency.euro), ("£", Currency.pound), ("¥", Currency.yen))
+  (written, number) =
+    each(("52,000.00", "52000.00"), ("1.200", "1.200"), (".50", ".50"), ("0", "0"))
+  expect read("{sign}{each("", " ", "   ")}{written}") == plain(number, currency)
+}
+
+test "anything else is refused" {
+  expect read(each("", "$", "€ ", "$.", "5$", "5 €", "$$5", "$€5", "$ $5", "1$000")) is none
+  expect read(each("USD 5", "5 USD", "US$5", "$5k", "$1e5", "₹5", "¢5", "\u{ffe5}5")) is none
+  expect read(each("-5", "-$5", "$-5", "$5-", "+5", "($5)", "$(5)")) is none
+  expect read(each("$\t5", "$\u{a0}5", "$1 000", "$0,500", "$ ,500", "€18,75", "$1.2.3")) is none
 }

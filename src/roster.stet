@@ -2,8 +2,7 @@
 // person out would change the ranks of their colleagues.
 import csv
 import unicode
-import ./fraction { Fraction }
-import ./pay
+import ./pay { Pay }
 import ./people { Group, Person }
 
 // `labels` has the first group's label and then the second's, in alphabetical order.
@@ -32,7 +31,7 @@ pub fn Problem.message(self) -> Text {
     :missing_column(column) => "the header has no {column.name} column. It needs job, location, group and pay, separated by commas"
     :repeated_column(column) => "the header has more than one {column.name} column"
     :blank_cell(line, column) => "line {line}: {column.name} is blank"
-    :bad_pay(line) => "line {line}: pay has to be digits, with an optional decimal point and optional commas between the thousands before it"
+    :bad_pay(line) => "line {line}: pay has to be a number. It may begin with one currency sign ($, €, £ or ¥) and spaces, and may have commas between thousands and a point before decimals"
     :third_label(line, labels) =>
       "line {line}: there can only be two group labels, but there are three: {labels.join(", ")}"
     :one_label(label) => "there have to be two group labels, but every row has {label}"
@@ -41,7 +40,7 @@ pub fn Problem.message(self) -> Text {
 }
 
 // What one row of the file says, as it's spelled there.
-data Row { job: Text, location: Text, label: Text, pay: Fraction }
+data Row { job: Text, location: Text, label: Text, pay: Pay }
 
 // Two spellings are one name if they have the same key. Besides case, it leaves out what an analyst
 // can't see in the file: invisible characters, and which spaces are between the words.
@@ -82,7 +81,7 @@ spec fn is_from(found: Row?, person: Person, label: Str) -> Bool {
     and is_same_name(label, row.label)
     and is_same_name(person.job, row.job)
     and is_same_name(person.location, row.location)
-    and person.pay == row.pay
+    and person.pay == row.pay.amount
 }
 
 // The rows that this call has read so far, in order. One that couldn't be read is none.
@@ -149,8 +148,8 @@ fn read_row(reader: csv.Reader, header: Header) -> Row {
   job = cell(reader, header, :job)
   location = cell(reader, header, :location)
   label = cell(reader, header, :group)
-  amount = pay.read(cell(reader, header, :pay)) else fail Problem.bad_pay(reader.line)
-  Row { job, location, label, pay: amount }
+  paid = pay.read(cell(reader, header, :pay)) else fail Problem.bad_pay(reader.line)
+  Row { job, location, label, pay: paid }
 }
 
 spec fn skips_only_blank_rows() -> Bool {
@@ -209,7 +208,7 @@ fn read_rows(text: Str) -> Roster {
       job,
       location,
       group: if label == labels[0] { :first } else { :second },
-      pay: row.pay,
+      pay: row.pay.amount,
     })
   }
 

@@ -155,6 +155,12 @@ test "a row that can't be used is refused by its line" {
   })
 }
 
+test "the message about bad pay has no digit but its line's" {
+  bad = each("-52000", "USD 18.75", "\"€18,75\"", "$52,000", "$\"52\"", "\"$52\"000")
+  message = refusal("{header}a,b,F,1\na,b,M,{bad}")
+  expect message.bytes.filter(byte => byte.is_digit()) == "3".bytes
+}
+
 test "a file that can't be used is refused" {
   expect read(each("", " ", ",,,", header)) fails :no_rows
   expect read([0xff, 0xfe]) fails :not_utf8

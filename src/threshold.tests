@@ -12,6 +12,10 @@ test "the smallest excess doesn't meet the threshold" {
   expect meets("1/3", "0.33333333333333333333333334") == true
 }
 
+test "a threshold isn't formatted like pay" {
+  expect Threshold.read(each("$0.05", "0,05", "1/1,000")) is none
+}
+
 test "a threshold is strictly between 0 and 1" {
   expect Threshold.read(each("0", "0.0", "1", "3/3", "5", "5%", "-0.05", "")) is none
 }
