@@ -456,3 +456,11 @@ test "pay with a comma needs its quotes" with scenarios {
     "a row has a different number of cells than the header, on line 3",
   )
 }
+
+// By the bare numbers, F would rank lower, although she's paid more.
+test "two currencies are never ranked together" with scenarios {
+  expect_refusal(
+    "Engineer,Remote,F,\"$100,000\"\nEngineer,Remote,M,\"¥9,800,000\"\n",
+    "line 3: pay has a different currency sign from line 2, in the same job and location. Nothing is converted, so they can't be ranked together",
+  )
+}

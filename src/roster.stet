@@ -2,6 +2,7 @@
 // person out would change the ranks of their colleagues.
 import csv
 import unicode
+import ./currencies
 import ./pay { Pay }
 import ./people { Group, Person }
 
@@ -17,6 +18,7 @@ pub type Problem =
   | repeated_column(Column)
   | blank_cell(line: Int, column: Column)
   | bad_pay(line: Int)
+  | two_currencies(line: Int, earlier_line: Int)
   | third_label(line: Int, labels: List<Text>)
   | one_label(Text)
   | no_rows
@@ -32,6 +34,7 @@ pub fn Problem.message(self) -> Text {
     :repeated_column(column) => "the header has more than one {column.name} column"
     :blank_cell(line, column) => "line {line}: {column.name} is blank"
     :bad_pay(line) => "line {line}: pay has to be a number. It may begin with one currency sign ($, €, £ or ¥) and spaces, and may have commas between thousands and a point before decimals"
+    :two_currencies(line, earlier_line) => "line {line}: pay has a different currency sign from line {earlier_line}, in the same job and location. Nothing is converted, so they can't be ranked together"
     :third_label(line, labels) =>
       "line {line}: there can only be two group labels, but there are three: {labels.join(", ")}"
     :one_label(label) => "there have to be two group labels, but every row has {label}"
@@ -82,6 +85,7 @@ spec fn is_from(found: Row?, person: Person, label: Str) -> Bool {
     and is_same_name(person.job, row.job)
     and is_same_name(person.location, row.location)
     and person.pay == row.pay.amount
+    and person.currency == row.pay.currency
 }
 
 // The rows that this call has read so far, in order. One that couldn't be read is none.
@@ -176,7 +180,7 @@ fn read_rows(text: Str) -> Roster {
 
   var reader = csv.reader(text, ','), found_header: Header? = none
   var jobs = Spellings {}, locations = Spellings {}, spellings = Spellings {}
-  var labels = List<Text>(), people = List<Person>()
+  var labels = List<Text>(), people = List<Person>(), lines = List<Int>()
   while reader.next() {
     invariant skips_only_blank_rows(), read_header.calls.size == Int(found_header is not none)
     invariant labels.size <= 2,
@@ -209,7 +213,14 @@ fn read_rows(text: Str) -> Roster {
       location,
       group: if label == labels[0] { :first } else { :second },
       pay: row.pay.amount,
+      currency: row.pay.currency,
     })
+
+    lines.push(reader.line)
+  }
+
+  if currencies.find_clash(people) is some((earlier, later)) {
+    fail Problem.two_currencies(lines[later], lines[earlier])
   }
 
   match labels {

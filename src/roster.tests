@@ -155,6 +155,11 @@ test "a row that can't be used is refused by its line" {
   })
 }
 
+test "two currencies in one set are refused by their lines, however its names are spelled" {
+  rows = "Cook,Rio,F,7\nCook,Rio,F,$5\n\nCook,Oslo,M,€5\nCOOK, rio,M,€5\n"
+  expect read(header + rows) fails :two_currencies(6, 3)
+}
+
 test "the message about bad pay has no digit but its line's" {
   bad = each("-52000", "USD 18.75", "\"€18,75\"", "$52,000", "$\"52\"", "\"$52\"000")
   message = refusal("{header}a,b,F,1\na,b,M,{bad}")
