@@ -172,6 +172,8 @@ fn read_rows(text: Str) -> Roster {
     result.matches(rows_read()) and result.has_one_spelling_each()
   }
 
+  claim if succeeds { currencies.has_no_clash(result.people) }
+
   claim if succeeds {
     last csv.Reader.next returned false and skips_only_blank_rows()
   }
@@ -234,6 +236,8 @@ pub fn read(contents: [u8]) -> Roster fails Problem {
   claim if succeeds {
     result.matches(rows_read()) and result.has_one_spelling_each()
   }
+
+  claim if succeeds { currencies.has_no_clash(result.people) }
 
   // It reads the whole file, once, and leaves nobody out.
   claim before csv.reader(text, _) { text.bytes == contents and csv.reader never called }
