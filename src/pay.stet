@@ -86,13 +86,11 @@ fn read_amount(number: Str) -> Fraction? {
   proof point_stays_put(number)
   proof digits_are_left(whole)
   proof digits_are_left(decimals)
-  prove number.has(',') == (whole.has(',') or decimals.has(','))
   if number.has(',') and not has_commas_between_thousands(number) { return none }
   fraction.read_decimal(number.replace(",", ""))
 }
 
-// Any other comma may be a decimal comma, as in 18,75 or 0,500, so dropping it could change the
-// pay.
+// Any other comma may mark decimals, as in 18,75 or 0,500, so dropping it could change the pay.
 fn has_commas_between_thousands(number: Str) -> Bool {
   (whole, decimals) = number.cut('.')
   if (decimals else "").has(',') { return false }

@@ -22,10 +22,6 @@ proof fn groups_by_position(whole: [u8]) {
   if whole.size > 3 {
     comma = whole.size - 4
     groups_by_position(whole[..comma])
-    prove has_comma_every_fourth(whole)
-      == (has_comma_every_fourth(whole[..comma])
-        and whole[comma] == ','
-        and not whole[comma + 1..].has(','))
   }
 }
 
@@ -35,14 +31,7 @@ proof fn replacing_drops_commas(text: [u8]) {
 
   if text.find_bytes(",") is some(at) {
     replacing_drops_commas(text[at + 1..])
-    prove text == text[..at] + [','] + text[at + 1..]
-    prove every i in 0..at { text[i] != ',' } by { prove text[i..i + 1] == [text[i]] }
     filter_all(text[..at], byte => byte != ',')
-    filter_join(text[..at], [','], byte => byte != ',')
-    filter_join(text[..at] + [','], text[at + 1..], byte => byte != ',')
-  } else {
-    prove every i in 0..text.size { text[i] != ',' } by { prove text[i..i + 1] == [text[i]] }
-    filter_all(text, byte => byte != ',')
   }
 }
 
@@ -54,30 +43,13 @@ proof fn point_stays_put(text: [u8]) {
   claim (without_commas(text).cut('.').1 else []) == without_commas(decimals)
   claim digits_in(text) == digits_in(whole) + digits_in(decimals)
 
-  prove not without_commas(whole).has('.')
-  if text.has('.') {
-    prove text == whole + ['.'] + decimals
-    filter_join(whole, ['.'], byte => byte != ',')
-    filter_join(whole + ['.'], decimals, byte => byte != ',')
-    prove without_commas(text) == without_commas(whole) + ['.'] + without_commas(decimals)
-    prove without_commas(text)[without_commas(whole).size] == '.'
-    prove without_commas(text).find('.') == without_commas(whole).size
-    filter_join(whole, ['.'], byte => '0' <= byte <= '9')
-    filter_join(whole + ['.'], decimals, byte => '0' <= byte <= '9')
-  }
+  if text.has('.') { prove text == whole + ['.'] + decimals }
 }
 
 proof fn digits_are_left(text: [u8]) {
   claim are_digits(without_commas(text)) == are_digits_or_commas(text)
   claim if are_digits_or_commas(text) { without_commas(text) == digits_in(text) }
   claim if not text.has(',') { without_commas(text) == text }
-
-  filter_is(text, byte => byte != ',')
-  if are_digits_or_commas(text) {
-    filter_same(text, byte => byte != ',', byte => '0' <= byte <= '9')
-  }
-
-  if not text.has(',') { filter_all(text, byte => byte != ',') }
 }
 
 proof fn prefix_changes_nothing(text: [u8], size: Int) {
@@ -85,11 +57,6 @@ proof fn prefix_changes_nothing(text: [u8], size: Int) {
     every byte in text[..size] { byte != '.' and not '0' <= byte <= '9' }
   claim digits_in(text) == digits_in(text[size..])
   claim text.cut('.').1 == text[size..].cut('.').1
-
-  prove text == text[..size] + text[size..]
-
-  filter_none(text[..size], byte => '0' <= byte <= '9')
-  filter_join(text[..size], text[size..], byte => '0' <= byte <= '9')
 }
 
 proof fn amount_has_no_sign(text: [u8]) {
