@@ -19,9 +19,22 @@ comparison. All of it is in [examples/report.txt](examples/report.txt).
 
 ## Using it
 The input is a UTF-8, comma-separated file, or standard input, with the columns `job`, `location`,
-`group` and `pay`. Other columns are ignored. `group` has exactly two labels. Pay is a plain decimal
-of any precision, and has to be in one currency and period within each job and location. A point is
-always a decimal point, so remove any that separate thousands.
+`group` and `pay`. Other columns are ignored. `group` has exactly two labels. From a spreadsheet,
+save it as "CSV UTF-8", since other kinds of CSV may write `€`, `£` and `¥` in another encoding.
+
+Pay is a decimal of any precision. It may be plain or formatted, cell by cell, so `"$52,000.00"`,
+`$ 52000` and `52000` are the same amount.
+- It may begin with one currency sign, `$`, `€`, `£` or `¥`, and then ordinary spaces, as in `£ 18.75`.
+- It may have commas between thousands, as in `"1,250,000.5"`, and then the cell needs its quotes. The
+  first group has one to three digits and doesn't begin with 0, every later group has three, and no
+  comma comes after the point. So `18,75`, `0,500`, `1234,567` and `52.000,50` are refused.
+- A point is always a decimal point, so remove any that separate thousands: `€1.200` is 1.2.
+- Anything else refuses the file, such as a sign alone or after the number, `USD`, a minus or brackets.
+
+Nothing is converted, so pay has to be in one currency and period within each job and location. A file
+may have several signs, but it's refused if a job and location with both groups has two different
+ones. That can't catch pay with no sign, or currencies that share a sign, as US and Canadian
+dollars do.
 
 | Option | |
 |-|-|
@@ -78,7 +91,10 @@ Proved, for every run that finishes, with either option, both or neither:
   rows, is as wide as the header and becomes one person with that row's job, location and pay. Their
   group has that row's label, even after the labels are put in order.
 - Spellings that count as one name never make two sets or two groups.
-- Pay and the threshold are read as exactly the numbers that were written.
+- Pay and the threshold are read as exactly the numbers that were written, with or without a
+  currency sign or commas in the pay.
+- A cell of pay, without the spaces around it, is read if it has one of the forms above, and only then.
+- No set with both groups has pay with two different signs.
 - Each person is in exactly one set, with everyone who has their job and location and nobody else.
 - Each set is compared, recorded as set aside, or recorded as offering no comparison for a reason
   that's true of it, and only one of those. Leaving the last kind out changes neither the gap nor the
@@ -104,8 +120,8 @@ Proved, for every run that finishes, with either option, both or neither:
 
 To check what the probability is claimed to be, read the claims in src/review.stet, and the
 definitions that they use in src/method.stet, src/sets.stet, src/ranks.stet, src/labelings.stet and
-src/outcomes.stet. The lemmas in src/proofs/ needn't be read. The proofs rely on the claims of Stet's
-own libraries.
+src/outcomes.stet. Those about reading pay are in src/pay.stet and src/currencies.stet. The lemmas in
+src/proofs/ needn't be read. The proofs rely on the claims of Stet's own libraries.
 
 Checked on every run, which stops without a report if a check fails:
 - Each reciprocal modulo a prime really is one. The proof of the counts rests on this check, since the
@@ -114,7 +130,7 @@ Checked on every run, which stops without a report if a check fails:
 
 Only tested:
 - That a run finishes and passes those checks, that a valid file or option is accepted, and what a
-  refusal says. Which sets get a warning about time.
+  refusal says, including that it doesn't repeat pay. Which sets get a warning about time.
 - Splitting the file into rows and cells, which spellings count as the same name, and that a blank
   name is refused.
 - Putting the report together: that each part is in it, its other words, the rows and cells of its
@@ -126,3 +142,5 @@ to 11 people, and test/independent.py compares the built program with exact coun
 small sets, for 20,000 pairs, for a few sets of 50 to 150, with ties, among many small ones, and with
 each option and both, for sets of up to 250. At 100,000 people, and at 25,000 with weights, it checks
 the total exactly, and the probability only against the normal curve.
+
+test/formatted.py checks that 50,000 people give the same report with formatted pay as with plain pay.
