@@ -86,37 +86,34 @@ size are slow too, and get no warning: 500 sets of 40 take 20 s.
 file that was tried took 38 s and 330 MB. A set of 20,000 that's set aside adds a tenth of a second.
 
 ## What's proved and what's tested
-Proved, for every run that finishes, with either option, both or neither:
-- The whole input goes to the CSV reader. Each row that it gives, apart from the header and blank
-  rows, is as wide as the header and becomes one person with that row's job, location and pay. Their
-  group has that row's label, even after the labels are put in order.
+Proved, for every run that makes a report, with `--weighted`, `--max-set`, both or neither:
+- No row is skipped, apart from the header and blank rows. Each has as many cells as the header, and
+  gives a person with that row's job, location, group and pay.
 - Spellings that count as one name never make two sets or two groups.
-- Pay and the threshold are read as exactly the numbers that were written, with or without a
-  currency sign or commas in the pay.
+- Pay, whether plain or formatted, and the threshold are read as exactly the numbers that were written.
 - A cell of pay, without the spaces around it, is read if it has one of the forms above, and only then.
-- No set with both groups has pay with two different signs.
+- No set with both groups has two different currency signs.
 - Each person is in exactly one set, with everyone who has their job and location and nobody else.
-- Each set is compared, recorded as set aside, or recorded as offering no comparison for a reason
-  that's true of it, and only one of those. Leaving the last kind out changes neither the gap nor the
-  probability.
-- A set is set aside exactly when it offers a comparison and has more people than `--max-set`. A
-  compared set's weight is the one above, or 1 without `--weighted`. So among sets that offer a
-  comparison, size alone decides both. No weight erases a set's gap or turns it around.
+- Each set is compared, is set aside or offers no comparison, and only one of those. If it offers no
+  comparison, the reason is true, and leaving it out changes neither the gap nor the probability.
+- A set is set aside exactly when it offers a comparison and has more people than `--max-set`.
+- A compared set's weight comes from its size alone, as above, and is 1 without `--weighted`. No weight
+  erases a set's gap or turns it around.
 - Equal pay gets equal rank, and higher pay gets a higher rank.
-- A set's gap is half the difference between the pairs of colleagues in which a group is paid more
-  and those in which it's paid less. That goes for a set that's set aside too. The overall gap is the
-  sum of the compared sets' gaps, each times its weight.
+- A set's gap, even if it's set aside, comes from comparing each person in one group with each in the
+  other. It's half the difference between how often the first is paid more and how often less.
+- The overall gap is the sum of the compared sets' gaps, each times its weight.
 - The two counts behind the probability are exact, at any size. One is the number of ways to deal each
   compared set's labels out again within that set, and the other is how many of those give an overall
   gap at least as large, under the same weights. The probability is never zero.
 - A gap is flagged exactly when that probability is at or below the threshold that was given, and a
   gap of zero never is.
-- The sentence about the overall gap names the group that ranks lower by that gap. Each table of
-  contributors is given all the compared sets in which the group in its heading ranks lower and no
-  others, in order of their gaps times their weights.
-- If any sets are set aside, their table is given them all. The word for who ranks lower in each is
-  the right label, or "neither".
-- If a report is made and the exit code is 0, all of it was printed.
+- The sentence about the overall gap names the group that ranks lower by that gap.
+- A table of sets where a group ranks lower is made from all such compared sets and no others, sorted
+  by gap times weight, largest first.
+- The table of sets that are set aside is made from all of them. Its word for who ranks lower in a set
+  is the right label, or "neither".
+- If the exit code is 0, the whole report was printed.
 
 To check what the probability is claimed to be, read the claims in src/review.stet, and the
 definitions that they use in src/method.stet, src/sets.stet, src/ranks.stet, src/labelings.stet and
@@ -124,18 +121,22 @@ src/outcomes.stet. Those about reading pay are in src/pay.stet and src/currencie
 src/proofs/ needn't be read. The proofs rely on the claims of Stet's own libraries.
 
 Checked on every run, which stops without a report if a check fails:
-- Each reciprocal modulo a prime really is one. The proof of the counts rests on this check, since the
-  primes aren't proved to be prime.
-- The count is worked out with a spare prime, and isn't above the total.
+- The counting works with remainders by large primes, and checks its divisions by multiplying back.
+  The proof that the counts are exact rests on this check, since the primes aren't proved to be prime.
+- The probability isn't above 1. The counting uses a spare prime, so a slip would almost surely show here.
 
 Only tested:
-- That a run finishes and passes those checks, that a valid file or option is accepted, and what a
-  refusal says, including that it doesn't repeat pay. Which sets get a warning about time.
-- Splitting the file into rows and cells, which spellings count as the same name, and that a blank
-  name is refused.
-- Putting the report together: that each part is in it, its other words, the rows and cells of its
-  tables, the digits of the counts, the rounded decimal, and that it claims no cause. The tables are
+- That a run finishes and passes those checks, that a valid file or option is accepted, and which sets
+  get a warning about time.
+- What a refusal says. No message should repeat pay, but that's tested only for the messages about pay.
+  Those about group labels do repeat an amount that's in the group column ([REVIEWS.md](REVIEWS.md)).
+- Splitting the file into rows and cells, and that no row is read twice. A quoted cell may run over
+  several lines, so two stray quotes can join several people into one row.
+- Which spellings count as the same name, and that a blank name is refused.
+- That the report shows what was worked out: that each part is in it, including the result, that its
+  numbers are printed correctly, and that its tables have the right rows and cells. The tables are
   compared with a separate model on generated files.
+- The rest of the report's words, and that it claims no cause.
 
 Tests also check the probability without the claims' definitions. They try every reassignment of up
 to 11 people, and test/independent.py compares the built program with exact counts of its own: for 400
