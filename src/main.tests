@@ -464,3 +464,59 @@ test "two currencies are never ranked together" with scenarios {
     "line 3: pay has a different currency sign from line 2, in the same job and location. Nothing is converted, so they can't be ranked together",
   )
 }
+
+test "two stray quotes never lose the people between them" with scenarios {
+  in_note = """
+    job,location,group,pay,note
+    Nurse,Leeds,F,55000,nights
+    Nurse,Leeds,M,51000,"
+    Nurse,Leeds,F,40000,
+    Nurse,Leeds,M,60000,"
+    Nurse,Leeds,F,52000,
+
+    """
+  in_job = """
+    job,location,group,pay
+    Nurse,Leeds,F,51000
+    Nurse,Leeds,M,54000
+    ",Leeds,F,52000
+    ",Leeds,M,53000
+
+    """
+  (line, input) = each((3, in_note), (4, in_job))
+  with_tool(() => {
+    expect run_command("--threshold 0.05", input: input) == CommandResult {
+      exit_code: 1,
+      stderr: "paygap: line {line}: a stray quote may have joined rows, since a cell has a line break and enough commas for a whole row\n",
+    }
+  })
+}
+
+test "a note may have several lines, many commas or a quote" with scenarios {
+  input = [
+    "job,location,group,pay,note\n",
+    "Nurse,Leeds,F,55000,\"nights, weekends,\nand on call, by rota\"\n",
+    "Nurse,Leeds,M,51000,\"Mon, Tue, Wed, Thu, Fri\"\n",
+    "Nurse,Leeds,F,40000,\"\"\"\"\n",
+    "Nurse,Leeds,M,60000,\n",
+    "Nurse,Leeds,F,52000,\n",
+  ].join("")
+  expected = """
+    Compared       1 set, 5 people
+    No comparison  0 sets, 0 people
+    Gap            F ranks lower overall, with a rank sum 1 below what's expected
+    Reassignments  8 of 10 give a gap at least as large, in either direction
+    Probability    0.8
+    Threshold      0.05
+    Result         Not flagged: the exact probability is above the threshold
+
+    Sets where F ranks lower, largest contribution first
+    Job    Location  F  M  F rank sum  Expected  Gap
+    Nurse  Leeds     3  2           8         9    1
+
+    {caution}
+    """
+  with_tool(() => {
+    expect run_command("--threshold 0.05", input: input) == CommandResult { stdout: expected }
+  })
+}
