@@ -141,6 +141,29 @@ test "other columns and blank rows never change what's read" (clutter: List<Clut
   expect read(lines.join("\n")) == read(plain)
 }
 
+// A header and four people, with a column of notes at that position.
+fn rows_with_notes(note_at: Int) -> List<List<Text>> {
+  var rows = csv.rows("{header}Cook,Rio,F,1\nCook,Rio,M,2\nCook,Rio,F,3\nCook,Rio,M,4", ',')
+  for edit row in rows { row.insert(note_at, "note") }
+  rows
+}
+
+test "wherever two stray quotes fall, everyone is read or the file is refused" {
+  rows = rows_with_notes(each(0, 2, 4))
+  ending = each("\n", "\r\n")
+  is_ditto = each(true, false)
+  width = rows[0].size
+  for closing in 0..rows.size * width {
+    for opening in 0..closing {
+      var cells = rows.flat_map(row => copy row)
+      cells[opening] = if is_ditto { "\"" } else { "\"{cells[opening]}" }
+      cells[closing] = if is_ditto { "\"" } else { "{cells[closing]}\"" }
+      roster = read(cells.chunks(width).map(row => row.join(",")).join(ending)) catch _ { continue }
+      expect roster.people.size == rows.size - 1
+    }
+  }
+}
+
 test "a row that can't be used is refused by its line" {
   start = "{header}a,b,F,1\na,b,M,2\n"
   expect refusal("{start}a, ,F,3") == "line 4: location is blank"
