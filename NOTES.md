@@ -13,7 +13,8 @@
    same whole-number weights. Nothing is sampled, approximated or rounded on the way from those to it.
 4. A gap is flagged when the exact probability meets the threshold that I set, and never otherwise.
 5. Nobody is left out silently. Each row is in exactly one set, which is compared, listed as set
-   aside, or listed as offering no comparison. A row that can't be read stops the run.
+   aside, or listed as offering no comparison. A row that can't be read stops the run, and so do
+   stray quotes that would join whole rows.
 6. The report never names the wrong group as ranking lower, and never claims a cause.
 7. A set's weight, and whether a set that offers a comparison is set aside, never depend on who in it
    has which label or pay.

@@ -48,6 +48,16 @@ It exits with 0 after a report, flagged or not, with 1 for a mistake in the data
 option or a file that can't be read, and with 3 if the report couldn't be written. A closed pipe,
 as with `| head`, ends it quietly with 141.
 
+## Untidy files
+A file can't always say what was meant, so each of these rules has a limit.
+
+**Stray quotes.** Two lone `"` in one column, such as ditto marks, would make one cell of all the rows
+between them. So a file is refused if any cell, even in the header or an ignored column, has both a
+line break and at least as many commas as separate the header's columns: four commas for five columns.
+The message gives the line where that row begins. Other cells of several lines are read.
+*The limit:* a real note of several lines with that many commas is refused too, so take out its line
+breaks or its column. And a swallowed line with too few commas to be a whole row can pass for a note.
+
 ## When large sets drown small teams
 With neither option, every pair of colleagues counts once, so one large set can hide a gap that many
 small teams share. **Choose both options, and N, before you look,** like the threshold. If you try
@@ -130,8 +140,8 @@ Only tested:
   get a warning about time.
 - What a refusal says. No message should repeat pay, but that's tested only for the messages about pay.
   Those about group labels do repeat an amount that's in the group column ([REVIEWS.md](REVIEWS.md)).
-- Splitting the file into rows and cells, and that no row is read twice. A quoted cell may run over
-  several lines, so two stray quotes can join several people into one row.
+- Splitting the file into rows and cells, and that no row is read twice. That stray quotes lose nobody is
+  tried with two of them in every pair of cells of a small file.
 - Which spellings count as the same name, and that a blank name is refused.
 - That the report shows what was worked out: that each part is in it, including the result, that its
   numbers are printed correctly, and that its tables have the right rows and cells. The tables are

@@ -14,6 +14,7 @@ pub type Column = job | location | group | pay
 pub type Problem =
   | not_utf8
   | bad_csv(csv.ParseError)
+  | joined_rows(line: Int)
   | missing_column(Column)
   | repeated_column(Column)
   | blank_cell(line: Int, column: Column)
@@ -30,6 +31,7 @@ pub fn Problem.message(self) -> Text {
   match self {
     :not_utf8 => "the file isn't UTF-8 text"
     :bad_csv(error) => "{error}"
+    :joined_rows(line) => "line {line}: a stray quote may have joined rows, since a cell has a line break and enough commas for a whole row"
     :missing_column(column) => "the header has no {column.name} column. It needs job, location, group and pay, separated by commas"
     :repeated_column(column) => "the header has more than one {column.name} column"
     :blank_cell(line, column) => "line {line}: {column.name} is blank"
@@ -156,6 +158,12 @@ fn read_row(reader: csv.Reader, header: Header) -> Row {
   Row { job, location, label, pay: paid }
 }
 
+// Two stray quotes in one column are valid CSV. They make one cell of all that's between them,
+// which is a line break and at least a row's worth of commas.
+fn may_join_rows(value: Str, column_count: Size) -> Bool {
+  (value.has('\n') or value.has('\r')) and value.count(",") >= column_count - 1
+}
+
 spec fn skips_only_blank_rows() -> Bool {
   after csv.Reader.next(advanced) returned has_row {
     not has_row
@@ -198,6 +206,11 @@ fn read_rows(text: Str) -> Roster {
 
     // A spreadsheet exports an empty row as a line of commas.
     if reader.row.all(value => value.is_blank()) { continue }
+
+    column_count = found_header?.names.size else reader.row.size
+    if reader.row.any(value => may_join_rows(value, column_count)) {
+      fail Problem.joined_rows(reader.line)
+    }
 
     header = found_header else {
       found_header = read_header(reader)

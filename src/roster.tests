@@ -154,7 +154,7 @@ test "wherever two stray quotes fall, everyone is read or the file is refused" {
   is_ditto = each(true, false)
   width = rows[0].size
   for closing in 0..rows.size * width {
-    for opening in 0..closing {
+    for opening in 0..=closing {
       var cells = rows.flat_map(row => copy row)
       cells[opening] = if is_ditto { "\"" } else { "\"{cells[opening]}" }
       cells[closing] = if is_ditto { "\"" } else { "{cells[closing]}\"" }
@@ -162,6 +162,21 @@ test "wherever two stray quotes fall, everyone is read or the file is refused" {
       expect roster.people.size == rows.size - 1
     }
   }
+}
+
+test "any cell is refused if it has a line break and the header's commas, and not for less" {
+  var rows = rows_with_notes(4)
+  (row, column) = (each(0, 2), each(0..5))
+  line_break = each("\n", "\r\n", "\r", "")
+  commas = each(3, 4, 5)
+  rows[row][column] = "\"{",".repeat(commas - 1)}{line_break},\""
+  message = refusal(rows.map(cells => cells.join(",")).join("\n"))
+  expect (message == Problem.joined_rows(row + 1).message()) == (line_break != "" and commas >= 4)
+}
+
+test "joined rows are refused by the line where the row begins" {
+  rows = "a,b,F,1,\"x\ny\"\n\n\"a\n\",b,M,2,\"\na,b,M,3,\"\n"
+  expect read("job,location,group,pay,note\n{rows}") fails :joined_rows(5)
 }
 
 test "a row that can't be used is refused by its line" {
