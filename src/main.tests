@@ -520,3 +520,28 @@ test "a note may have several lines, many commas or a quote" with scenarios {
     expect run_command("--threshold 0.05", input: input) == CommandResult { stdout: expected }
   })
 }
+
+test "a row that has lost its group cell is refused without its pay" with scenarios {
+  input = """
+    job,location,group,pay,bonus
+    Nurse,Leeds,F,"$51,000.00",500
+    Nurse,Leeds,f,"$51,500.00",500
+    Nurse,Leeds,M,"$52,000.00",500
+    Nurse,Leeds,M,"$52,500.00",500
+    Nurse,Leeds,"$53,250.75",500,
+
+    """
+  with_tool(() => {
+    expect run_command("--threshold 0.05", input: input) == CommandResult {
+      exit_code: 1,
+      stderr: "paygap: line 6: this is a third group label, after those on lines 2 and 4\n",
+    }
+  })
+}
+
+test "swapped columns are refused without anyone's pay" with scenarios {
+  expect_refusal(
+    "Nurse,Leeds,51000,1\nNurse,Leeds,51000,2\n",
+    "there have to be two group labels, but every row has the same one",
+  )
+}
