@@ -204,6 +204,49 @@ test "the message about bad pay has no digit but its line's" {
   expect message.bytes.filter(byte => byte.is_digit()) == "3".bytes
 }
 
+type RowAt = Int where 0 <= it < 4
+type ColumnAt = Int where 0 <= it < 5
+
+type Mishap =
+  | lose_cell(RowAt, ColumnAt)
+  | clear_row(RowAt)
+  | stray_quote(RowAt, ColumnAt)
+  | lose_quotes(RowAt)
+  | swap_headings(ColumnAt, ColumnAt)
+  | fill_column(ColumnAt, from: ColumnAt)
+
+fn Mishap.befall(self, edit rows: List<List<Text>>) {
+  match self {
+    :lose_cell(row, column) => {
+      _ = rows[row].remove(column)
+      rows[row].push("")
+    }
+    :clear_row(row) => for edit value in rows[row] { value.clear() }
+    :stray_quote(row, column) => rows[row][column] = "\""
+    :lose_quotes(row) => for edit value in rows[row] { value = value.replace("\"", "") }
+    :swap_headings(one, other) => rows[0].swap(one, other)
+    :fill_column(column, from) => {
+      value = rows[1][from]
+      for edit row in rows[1..] { row[column] = value }
+    }
+  }
+}
+
+// People's cells are made of characters that no message or line number has.
+test "no refusal repeats any part of a person's row" (mishaps: List<Mishap>) {
+  var rows: List<List<Text>> = [
+    ["job", "location", "group", "pay", "bonus"],
+    ["Z", "Zz", "7", "\"$77,888.99\"", "789"],
+    ["Z", "Zz", "8", "88999", "897"],
+    ["Z", "Zz", "7", "€99777", "978"],
+  ]
+  for mishap in mishaps {
+    mishap.befall(edit rows)
+    message = refusal(rows.map(row => row.join(",")).join("\n"))
+    expect not message.chars.any(char => char is '7'..='9' | 'Z' | 'z')
+  }
+}
+
 test "a file that can't be used is refused" {
   expect read(each("", " ", ",,,", header)) fails :no_rows
   expect read([0xff, 0xfe]) fails :not_utf8
