@@ -19,7 +19,8 @@
 7. A set's weight, and whether a set that offers a comparison is set aside, never depend on who in it
    has which label or pay.
 8. Pay is read as exactly the number that was written, to its last digit, however it's formatted.
-9. No message repeats anyone's pay.
+9. No message repeats anyone's pay. Since pay can end up in any column, no refusal repeats any cell of
+   a person's row.
 
 ## Other rules
 - With `--weighted`, a compared set of n people weighs 120 / (n + 1), rounded with halves up, and at

@@ -46,7 +46,8 @@ dollars do.
 
 It exits with 0 after a report, flagged or not, with 1 for a mistake in the data, with 2 for a wrong
 option or a file that can't be read, and with 3 if the report couldn't be written. A closed pipe,
-as with `| head`, ends it quietly with 141.
+as with `| head`, ends it quietly with 141. A refusal gives line numbers, and never repeats a cell of a
+person's row, so you can pass it on when you ask for help.
 
 ## Untidy files
 A file can't always say what was meant, so each of these rules has a limit.
@@ -138,8 +139,8 @@ Checked on every run, which stops without a report if a check fails:
 Only tested:
 - That a run finishes and passes those checks, that a valid file or option is accepted, and which sets
   get a warning about time.
-- What a refusal says. No message should repeat pay, but that's tested only for the messages about pay.
-  Those about group labels do repeat an amount that's in the group column ([REVIEWS.md](REVIEWS.md)).
+- What a refusal says. That none repeats a cell of a person's row is tried on generated files, with
+  cells lost and columns swapped.
 - Splitting the file into rows and cells, and that no row is read twice. That stray quotes lose nobody is
   tried with two of them in every pair of cells of a small file.
 - Which spellings count as the same name, and that a blank name is refused.

@@ -11,6 +11,7 @@ pub data Roster { labels: [Text; 2], people: List<Person> }
 
 pub type Column = job | location | group | pay
 
+// Analysts pass refusals on, and pay can end up in any column, so no case holds text from the file.
 pub type Problem =
   | not_utf8
   | bad_csv(csv.ParseError)
@@ -20,13 +21,13 @@ pub type Problem =
   | blank_cell(line: Int, column: Column)
   | bad_pay(line: Int)
   | two_currencies(line: Int, earlier_line: Int)
-  | third_label(line: Int, labels: List<Text>)
-  | one_label(Text)
+  | third_label(line: Int, first_line: Int, second_line: Int)
+  | one_label
   | no_rows
 
 pub fn Roster.label(self, group: Group) -> Str { @labels[Int(group)] }
 
-// No message repeats a cell of the pay column, or gives a sample amount that could be someone's.
+// No message gives a sample amount, which could be someone's.
 pub fn Problem.message(self) -> Text {
   match self {
     :not_utf8 => "the file isn't UTF-8 text"
@@ -37,9 +38,8 @@ pub fn Problem.message(self) -> Text {
     :blank_cell(line, column) => "line {line}: {column.name} is blank"
     :bad_pay(line) => "line {line}: pay has to be a number. It may begin with one currency sign ($, €, £ or ¥) and spaces, and may have commas between thousands and a point before decimals"
     :two_currencies(line, earlier_line) => "line {line}: pay has a different currency sign from line {earlier_line}, in the same job and location. Nothing is converted, so they can't be ranked together"
-    :third_label(line, labels) =>
-      "line {line}: there can only be two group labels, but there are three: {labels.join(", ")}"
-    :one_label(label) => "there have to be two group labels, but every row has {label}"
+    :third_label(line, first_line, second_line) => "line {line}: this is a third group label, after those on lines {first_line} and {second_line}"
+    :one_label => "there have to be two group labels, but every row has the same one"
     :no_rows => "the file has no rows of people"
   }
 }
@@ -222,7 +222,12 @@ fn read_rows(text: Str) -> Roster {
     location = locations.unify(row.location)
     label = spellings.unify(row.label)
     labels.push_unique(label)
-    if labels.size > 2 { fail Problem.third_label(reader.line, labels) }
+    if labels.size > 2 {
+      second = people.find_where(person => person.group == :second)
+        else panic("someone has the second label")
+      fail Problem.third_label(reader.line, lines[0], lines[second])
+    }
+
     people.push(Person {
       job,
       location,
@@ -240,7 +245,7 @@ fn read_rows(text: Str) -> Roster {
 
   match labels {
     [] => fail Problem.no_rows
-    [only] => fail Problem.one_label(only)
+    [_] => fail Problem.one_label
     [first, second, ..] => Roster { labels: [first, second], people }
   }
 }

@@ -32,7 +32,7 @@ test "everyone keeps the label on their row, in whatever order and spelling the 
   contents = header + List.filled_by(4, at => "Cook,Rio,{written[at]},{at}\n").join("")
   expected = written.map(label => label.trim().lower_ascii())
   if expected.all(label => label == expected[0]) {
-    expect read(contents) fails :one_label(_)
+    expect read(contents) fails :one_label
     return
   }
 
@@ -51,7 +51,7 @@ test "case, outer spaces and how an accent was typed don't make a new name" {
 }
 
 test "a character that can't be seen isn't a second label" {
-  expect read("{header}a,b,F,1\na,b,F\u{200e},2") fails :one_label(_)
+  expect read("{header}a,b,F,1\na,b,F\u{200e},2") fails :one_label
   expect refusal("{header}a,b,F,1\na,b,\u{200b},2") == "line 3: group is blank"
 }
 
@@ -186,11 +186,16 @@ test "a row that can't be used is refused by its line" {
   expect refusal("{start}a,b,F,") == "line 4: pay is blank"
   expect read("{start}a,b,F,{each("-3", "\"52,00\"", "n/a")}") fails :bad_pay(4)
   expect refusal("{start}a,b,X,3")
-    == "line 4: there can only be two group labels, but there are three: F, M, X"
+    == "line 4: this is a third group label, after those on lines 2 and 3"
   expect read("{start}{each("a,b,F,52,000", "a,b,F", "a,\"b,F,1")}") fails :bad_csv(csv.ParseError {
     line: 4,
     ..,
   })
+}
+
+test "a third label is refused by the line where each label first appears" {
+  rows = "\na,b,M,1\na,b,m,2\n,,,\na,b,F,3\na,b,M,4\na,b,F,5\na,b,X,6\na,b,X,7\n"
+  expect read(header + rows) fails :third_label(9, 3, 6)
 }
 
 test "two currencies in one set are refused by their lines, however its names are spelled" {
@@ -254,7 +259,8 @@ test "a file that can't be used is refused" {
   expect read("job;location;group;pay\n") fails :missing_column(:job)
   expect refusal("job,location,group,pay,{each("pay", "Pay")}\n")
     == "the header has more than one pay column"
-  expect refusal("{header}a,b,F,1\n") == "there have to be two group labels, but every row has F"
+  expect refusal("{header}a,b,F,1\n")
+    == "there have to be two group labels, but every row has the same one"
 }
 
 test "a damaged file is read or refused, and never panics" (position: u8, new_byte: u8?) {
