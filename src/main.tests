@@ -545,3 +545,35 @@ test "swapped columns are refused without anyone's pay" with scenarios {
     "there have to be two group labels, but every row has the same one",
   )
 }
+
+test "names that look the same don't split a team" with scenarios {
+  teams = [
+    team("Nurse - ICU,St John's", "50000", ""),
+    team("Nurse - ICU\u{1f},St John's", "51000", ""),
+    team("Nurse – ICU,St John’s", "52000", ""),
+    team("Nur\u{7f}se\t- ICU,St John‘s", "53000", ""),
+    team("Nurse - ICU,St John’s", "", "54000"),
+    team("Nurse - ICU\u{1f},St John’s", "", "55000"),
+    team("Nurse – ICU,St John's", "", "56000"),
+    team("Nur\u{7f}se\t- ICU,St John's", "", "57000"),
+  ]
+  expect_report(
+    teams,
+    "--threshold 0.05",
+    """
+      Compared       1 set, 8 people
+      No comparison  0 sets, 0 people
+      Gap            F ranks lower overall, with a rank sum 8 below what's expected
+      Reassignments  2 of 70 give a gap at least as large, in either direction
+      Probability    0.0285715 (rounded up)
+      Threshold      0.05
+      Result         Flagged: the exact probability is at or below the threshold
+
+      Sets where F ranks lower, largest contribution first
+      Job          Location   F  M  F rank sum  Expected  Gap
+      Nurse - ICU  St John's  4  4          10        18    8
+
+      {caution}
+      """,
+  )
+}
