@@ -94,6 +94,39 @@ test "a file is read as it looks" (
   expect read("{header}{others}{job.of(" ")},New York,Group A,3") fails :blank_cell(4, :job)
 }
 
+// What an analyst sees of a character. It has Latin-1, with all the control characters, and the
+// dashes and quotes of General Punctuation.
+fn appearance(char: Char) -> Text {
+  match char {
+    '\t'..='\r' | '\u{85}' | '\u{a0}' => " "
+    '\u{0}'..='\u{1f}' | '\u{7f}'..='\u{9f}' | '\u{ad}' => ""
+    '\u{2018}' | '\u{2019}' => "'"
+    '\u{2013}' => "-"
+    else => "{char}"
+  }
+}
+
+fn quoted(value: Str) -> Text { "\"{value.replace("\"", "\"\"")}\"" }
+
+test "a character makes another job, location, label or column just if it looks different" {
+  code = if each(true, false) { each(0..0x100) } else { each(0x2010..0x2028) }
+  char = Char.of(u32(code)) else panic("that's a character")
+  odd = quoted("x{char}y")
+  for plain in ["", " ", "'", "-"] {
+    name = "x{plain}y"
+    is_same = appearance(char) == plain
+    [one, other] = read("{header}{odd},{odd},F,1\n{name},{name},M,2").people else panic("two rows")
+    expect one.job == "x{char}y" and one.location == "x{char}y"
+    expect (other.job == one.job) == is_same and (other.location == one.location) == is_same
+    expect (refusal("{header}a,b,{odd},1\na,b,{name},2\na,b,M,3") == "accepted") == is_same
+  }
+
+  expect (refusal("{quoted("jo{char}b")},location,group,pay\na,b,F,1\na,b,M,2") == "accepted")
+    == (appearance(char) == "")
+  expect (refusal("{header}{quoted("{char}")},b,F,1\na,b,M,2") == "line 2: job is blank")
+    == appearance(char).is_blank()
+}
+
 test "names that look different stay apart" {
   england = "\u{1f3f4}\u{e0067}\u{e0062}\u{e0065}\u{e006e}\u{e0067}\u{e007f}"
   scotland = "\u{1f3f4}\u{e0067}\u{e0062}\u{e0073}\u{e0063}\u{e0074}\u{e007f}"
