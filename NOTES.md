@@ -31,8 +31,8 @@
 - N is a whole number, at least 2. Like `--top`'s, it has to fit in 63 bits.
 - Both directions are counted, with no doubling: one F below 19 equally paid M is 1 of 20.
 - Jobs, locations and labels are compared without their case, the spaces around them or invisible
-  characters, and any run of spaces counts as one. Accents and full-width letters do count, and so
-  does the Turkish dotted or dotless i: "İzmir" and "izmir" are two locations.
+  characters, as README.md says, and so are column names. Accents and full-width letters do count. A
+  name of nothing but spaces and invisible characters, such as control characters, is blank.
 - Pay may begin with one of `$`, `€`, `£` and `¥`, and then any number of ordinary spaces (U+0020, so
   no tab or no-break space). Commas may separate thousands before the point: the first group has one
   to three digits and doesn't begin with 0, and the others have three. The threshold takes neither.

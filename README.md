@@ -59,6 +59,14 @@ The message gives the line where that row begins. Other cells of several lines a
 *The limit:* a real note of several lines with that many commas is refused too, so take out its line
 breaks or its column. And a swallowed line with too few commas to be a whole row can pass for a note.
 
+**Names that look the same.** Jobs, locations, labels and column names are compared without their case,
+the spaces around them or invisible characters, and any run of spaces counts as one. Control characters
+are invisible, except those that count as spaces, such as tabs and line breaks. `‘` and `’` count as
+`'`, and the en dash `–` as `-`. A name is shown as it's first spelled, with `�` for a control character.
+*The limit:* every other difference still splits a team, as with `İzmir` and `izmir`, `St.` and `St`, the
+em dash `—`, or a Cyrillic `а` for a Latin one. And two teams become one if their names differ only
+in what's ignored.
+
 ## When large sets drown small teams
 With neither option, every pair of colleagues counts once, so one large set can hide a gap that many
 small teams share. **Choose both options, and N, before you look,** like the threshold. If you try
