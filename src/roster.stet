@@ -3,6 +3,7 @@
 import csv
 import unicode
 import ./currencies
+import ./names
 import ./pay { Pay }
 import ./people { Group, Person }
 
@@ -47,34 +48,7 @@ pub fn Problem.message(self) -> Text {
 // What one row of the file says, as it's spelled there.
 data Row { job: Text, location: Text, label: Text, pay: Pay }
 
-// Two spellings are one name if they have the same key. Besides case, it leaves out what an analyst
-// can't see in the file: invisible characters, which spaces are between the words, and which
-// apostrophe or short dash was typed.
-fn name_key(name: Str) -> Text {
-  var visible = ""
-  for char in name.chars {
-    if not is_invisible(char) { visible.push_char(plain_form(char)) }
-  }
-
-  unicode.name_key(unicode.words(visible).join(" "))
-}
-
-fn is_invisible(char: Char) -> Bool {
-  if unicode.category(char) == :control { return not char.is_space() }
-
-  // Tag characters are kept, since they're all that tells England's flag from Scotland's.
-  unicode.is_default_ignorable(char) and char is not '\u{e0020}'..='\u{e007f}'
-}
-
-fn plain_form(char: Char) -> Char {
-  match char {
-    '‘' | '’' => '\''
-    '–' => '-'  // This is the en dash.
-    else => char
-  }
-}
-
-spec fn is_same_name(a: Str, b: Str) -> Bool { name_key(a) == name_key(b) }
+spec fn is_same_name(a: Str, b: Str) -> Bool { names.key(a) == names.key(b) }
 
 // There's one person for each row, whose group is shown by the label on that row.
 spec fn Roster.matches(self, rows: [Row?]) -> Bool {
@@ -106,29 +80,29 @@ spec fn rows_read() -> [Row?] { read_row.calls.map(call => call.result) }
 
 // Keeps the first spelling of each name, so that "Nurse" and "NURSE" become the same text.
 type Spellings { by_key: Map<Text, Text> = Map() }
-  claim every key, spelling in @by_key { name_key(spelling) == key }
+  claim every key, spelling in @by_key { names.key(spelling) == key }
 
 spec fn Spellings.keeps(self, name: Str) -> Bool {
-  @by_key.get(name_key(name)) is some(kept) and kept == name
+  @by_key.get(names.key(name)) is some(kept) and kept == name
 }
 
 fn Spellings.unify(edit self, name: Str) -> Text {
   claim is_same_name(result, name), @keeps(result)
   claim every key, spelling in old @by_key { @by_key.get(key) == spelling }
 
-  @by_key.get_or_insert(name_key(name), name)
+  @by_key.get_or_insert(names.key(name), name)
 }
 
 spec fn is_column(header: [Text], at: Int, column: Column) -> Bool {
-  header.get(at) is some(name) and name_key(name) == column.name
+  header.get(at) is some(name) and names.key(name) == column.name
 }
 
 fn find_column(header: [Text], column: Column) -> Int {
   claim if succeeds { is_column(header, result, column) }
 
-  names = header.map(name => name_key(name))
-  if names.count(name => name == column.name) > 1 { fail Problem.repeated_column(column) }
-  names.find_where(name => name == column.name) else fail Problem.missing_column(column)
+  keys = header.map(name => names.key(name))
+  if keys.count(name => name == column.name) > 1 { fail Problem.repeated_column(column) }
+  keys.find_where(name => name == column.name) else fail Problem.missing_column(column)
 }
 
 // `positions` says where each Column is among the names.
@@ -144,7 +118,7 @@ fn read_header(reader: csv.Reader) -> Header {
 
 fn cell(reader: csv.Reader, header: Header, column: Column) -> Str {
   text = unicode.trim(reader.row[header.positions[Int(column)]])
-  if name_key(text).is_empty() { fail Problem.blank_cell(reader.line, column) }
+  if names.key(text).is_empty() { fail Problem.blank_cell(reader.line, column) }
   text
 }
 
@@ -278,7 +252,7 @@ pub fn read(contents: [u8]) -> Roster fails Problem {
   var roster = read_rows(text) catch csv.ParseError(error) { fail Problem.bad_csv(error) }
 
   // The order of the rows mustn't decide which group the report is worded for.
-  if name_key(roster.labels[1]) < name_key(roster.labels[0]) {
+  if names.key(roster.labels[1]) < names.key(roster.labels[0]) {
     roster.labels.reverse()
     for edit person in roster.people { person.group = person.group.other() }
   }
