@@ -577,3 +577,40 @@ test "names that look the same don't split a team" with scenarios {
       """,
   )
 }
+
+test "capitals don't decide the order of sets" with scenarios {
+  teams = [
+    team("Zoo keeper,Leeds", "30000", "31000"),
+    team("analyst,Leeds", "40000", ""),
+    team("Analyst,Leeds", "", "41000"),
+    team("Cook,York", "25000", ""),
+    team("Cook,oslo", "", "26000"),
+    team("buyer,York", "35000", ""),
+  ]
+  expect_report(
+    teams,
+    "--threshold 0.05 --top 1",
+    """
+      Compared       2 sets, 4 people
+      No comparison  3 sets, 3 people
+      Gap            F ranks lower overall, with a rank sum 1 below what's expected
+      Reassignments  2 of 4 give a gap at least as large, in either direction
+      Probability    0.5
+      Threshold      0.05
+      Result         Not flagged: the exact probability is above the threshold
+
+      Sets where F ranks lower, largest contribution first
+      Job      Location  F  M  F rank sum  Expected  Gap
+      analyst  Leeds     1  1           1       1.5  0.5
+      and 1 more, with a total gap of 0.5
+
+      Sets that offer no comparison
+      Job    Location  F  M  Reason
+      buyer  York      1  0  everyone is in group F
+      Cook   oslo      0  1  everyone is in group M
+      Cook   York      1  0  everyone is in group F
+
+      {caution}
+      """,
+  )
+}
