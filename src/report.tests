@@ -252,3 +252,43 @@ test "each group that's named, and each number in a table, is what the rows give
       == expected_set_aside(by_job.filter(set => is_set_aside(set, max_set)))
   }
 }
+
+// Each name has two spellings. They're in the order to be listed, which isn't that of their bytes.
+const spellings: List<[Text; 2]> = [
+  ["a", "A"],
+  ["a b", "A\u{a0}B"],
+  ["a'b", "A’B"],
+  ["a-b", "A–B"],
+  ["ab", "\u{200b}AB"],
+  ["z", "\u{1f}Z"],
+]
+
+type NameAt = Int where 0 <= it < 6
+
+// Returns the job and location in each row of the report's tables, as positions in `spellings`.
+fn listed_sets(text: Str) -> List<(Int, Int)> {
+  text.replace("\u{fffd}", "\u{1f}").lines().filter_map(line => {
+    cells =
+      line.split_text("  ").filter_map(cell => spellings.find_where(both => both.has(cell.trim())))
+    if cells is [job, location] { some((job, location)) } else { none }
+  })
+}
+
+test "each table lists equal sets by job and then location, however they're spelled" (
+  drawn: List<(NameAt, NameAt, Bool)>,
+) {
+  if drawn.is_empty() { return }  // Such a file is refused.
+
+  // These sets contribute equally, are set aside, or offer no comparison.
+  members = each("F,1 M,2", "F,1 M,2 M,3", "F,1 M,1")
+  var rows = "", expected = Set<(Int, Int)>()
+  for (job, location, is_untidy) in drawn {
+    if not expected.add((job, location)) { continue }
+    for member in members.words() {
+      rows.add("{spellings[job][Int(is_untidy)]},{spellings[location][Int(is_untidy)]},{member}\n")
+    }
+  }
+
+  text = report_on(rows, top: expected.size, method: Method { max_set: 2 })
+  expect listed_sets(text) == expected.keys().sorted()
+}

@@ -3,6 +3,7 @@ part proofs/sets
 
 import ./labelings
 import ./method { Method }
+import ./names
 import ./outcomes
 import ./people { Group, Person }
 import ./ranks
@@ -27,6 +28,12 @@ pub fn split(people: [Person]) -> List<PaySet> {
 
   claim every person in people {
     result.count(set => set.job == person.job and set.location == person.location) == 1
+  }
+
+  // Their order doesn't depend on how a name was spelled.
+  claim every at in 1..result.size {
+    (names.key(result[at - 1].job), names.key(result[at - 1].location))
+      <= (names.key(result[at].job), names.key(result[at].location))
   }
 
   var sets = List<PaySet>()
