@@ -51,4 +51,6 @@
 - The report shows nobody's pay, and no probability for a single set. A small set's rank sum can
   still show who in it is paid more.
 - Sets that contribute equally, are set aside or offer no comparison are listed by job and then location.
+  Those, like the two labels, are ordered as they're compared, without case, and by code point: "analyst"
+  comes before "Zoo keeper", and that before "Éditeur".
 - Giving `--threshold`, `--top` or `--max-set` twice is refused.

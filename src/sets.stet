@@ -41,7 +41,7 @@ pub fn split(people: [Person]) -> List<PaySet> {
     sets.push(PaySet { job, location, people: colleagues })
   }
 
-  sets.sort_by(set => (set.job[..], set.location[..]))
+  sets.sort_by(set => (names.key(set.job), names.key(set.location)))
   sets
 }
 
