@@ -13,6 +13,10 @@ pub fn key(name: Str) -> Text {
   unicode.name_key(unicode.words(visible).join(" "))
 }
 
+pub fn is_blank(name: Str) -> Bool {
+  name.chars.all(char => char.is_space() or is_invisible(char))
+}
+
 fn is_invisible(char: Char) -> Bool {
   if unicode.category(char) == :control { return not char.is_space() }
 

@@ -118,7 +118,7 @@ fn read_header(reader: csv.Reader) -> Header {
 
 fn cell(reader: csv.Reader, header: Header, column: Column) -> Str {
   text = unicode.trim(reader.row[header.positions[Int(column)]])
-  if names.key(text).is_empty() { fail Problem.blank_cell(reader.line, column) }
+  if names.is_blank(text) { fail Problem.blank_cell(reader.line, column) }
   text
 }
 
