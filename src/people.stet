@@ -4,8 +4,9 @@ import ./pay { Currency }
 
 pub type Group = first | second
 
-// The currency is none if the pay was written with no sign.
+// The line is where their row begins. The currency is none if the pay was written with no sign.
 pub data Person {
+  line: Int,
   job: Text,
   location: Text,
   group: Group,

@@ -46,7 +46,7 @@ pub fn Problem.message(self) -> Text {
 }
 
 // What one row of the file says, as it's spelled there.
-data Row { job: Text, location: Text, label: Text, pay: Pay }
+data Row { line: Int, job: Text, location: Text, label: Text, pay: Pay }
 
 spec fn is_same_name(a: Str, b: Str) -> Bool { names.key(a) == names.key(b) }
 
@@ -68,6 +68,7 @@ spec fn Roster.has_one_spelling_each(self) -> Bool {
 
 spec fn is_from(found: Row?, person: Person, label: Str) -> Bool {
   found is some(row)
+    and person.line == row.line
     and is_same_name(label, row.label)
     and is_same_name(person.job, row.job)
     and is_same_name(person.location, row.location)
@@ -126,7 +127,8 @@ fn read_row(reader: csv.Reader, header: Header) -> Row {
   // Otherwise a pay of 52,000 with no quotes would be read as 52.
   claim if succeeds { reader.row.size == header.names.size }
   claim if succeeds {
-    result.job == unicode.trim(reader.row[header.positions[Int(Column.job)]])
+    result.line == reader.line
+      and result.job == unicode.trim(reader.row[header.positions[Int(Column.job)]])
       and result.location == unicode.trim(reader.row[header.positions[Int(Column.location)]])
       and result.label == unicode.trim(reader.row[header.positions[Int(Column.group)]])
       and pay.read(unicode.trim(reader.row[header.positions[Int(Column.pay)]])) == result.pay
@@ -140,7 +142,7 @@ fn read_row(reader: csv.Reader, header: Header) -> Row {
   location = cell(reader, header, :location)
   label = cell(reader, header, :group)
   paid = pay.read(cell(reader, header, :pay)) else fail Problem.bad_pay(reader.line)
-  Row { job, location, label, pay: paid }
+  Row { line: reader.line, job, location, label, pay: paid }
 }
 
 // Two stray quotes in one column are valid CSV. They make one cell of all that's between them,
@@ -175,7 +177,7 @@ fn read_rows(text: Str) -> Roster {
 
   var reader = csv.reader(text, ','), found_header: Header? = none
   var jobs = Spellings {}, locations = Spellings {}, spellings = Spellings {}
-  var labels = List<Text>(), people = List<Person>(), lines = List<Int>()
+  var labels = List<Text>(), people = List<Person>()
   while reader.next() {
     invariant skips_only_blank_rows(), read_header.calls.size == Int(found_header is not none)
     invariant labels.size <= 2,
@@ -208,24 +210,23 @@ fn read_rows(text: Str) -> Roster {
     label = spellings.unify(row.label)
     labels.push_unique(label)
     if labels.size > 2 {
-      second = people.find_where(person => person.group == :second)
+      second = people.first_where(person => person.group == :second)
         else panic("someone has the second label")
-      fail Problem.third_label(reader.line, lines[0], lines[second])
+      fail Problem.third_label(row.line, people[0].line, second.line)
     }
 
     people.push(Person {
+      line: row.line,
       job,
       location,
       group: if label == labels[0] { :first } else { :second },
       pay: row.pay.amount,
       currency: row.pay.currency,
     })
-
-    lines.push(reader.line)
   }
 
   if currencies.find_clash(people) is some((earlier, later)) {
-    fail Problem.two_currencies(lines[later], lines[earlier])
+    fail Problem.two_currencies(people[later].line, people[earlier].line)
   }
 
   match labels {

@@ -10,19 +10,22 @@ fn refusal(contents: [u8]) -> Text {
 test "columns are found by name, and others are ignored" {
   roster =
     read("\u{feff}Pay,id, Group ,LOCATION,job\r\n10.50,1,F,Oslo,\"Nurse, night\"\r\n9,2,M,Rio,Cook")
-  expect roster.people
-    == [person("Nurse, night", "Oslo", :first, "10.50"), person("Cook", "Rio", :second, "9")]
+  expect roster.people == [
+    person("Nurse, night", "Oslo", :first, "10.50"),
+    person("Cook", "Rio", :second, "9", line: 3),
+  ]
 }
 
 test "pay with commas is read from a quoted cell" {
   expect read("{header}Cook,Rio,F,\"52,000.50\"\nCook,Rio,M,9").people
-    == [person("Cook", "Rio", :first, "52000.50"), person("Cook", "Rio", :second, "9")]
+    == [person("Cook", "Rio", :first, "52000.50"), person("Cook", "Rio", :second, "9", line: 3)]
 }
 
 test "labels are in alphabetical order, whichever comes first" {
   roster = read("{header}Cook,Rio,Men,9\nCook,Rio,female,8\n")
   expect roster.label(:first) == "female" and roster.label(:second) == "Men"
-  expect roster.people == [person("Cook", "Rio", :second, "9"), person("Cook", "Rio", :first, "8")]
+  expect roster.people
+    == [person("Cook", "Rio", :second, "9"), person("Cook", "Rio", :first, "8", line: 3)]
 }
 
 // By their bytes, "M" is before "f" and "m" is after "F".
@@ -45,8 +48,8 @@ test "case, outer spaces and how an accent was typed don't make a new name" {
   roster = read("{header}Cook,Li\u{e8}ge,F,1\n COOK ,lie\u{300}ge,f, 2 \ncook,Liege,M,3\n")
   expect roster.people == [
     person("Cook", "Li\u{e8}ge", :first, "1"),
-    person("Cook", "Li\u{e8}ge", :first, "2"),
-    person("Cook", "Liege", :second, "3"),
+    person("Cook", "Li\u{e8}ge", :first, "2", line: 3),
+    person("Cook", "Liege", :second, "3", line: 4),
   ]
 }
 
@@ -171,7 +174,12 @@ test "other columns and blank rows never change what's read" (clutter: List<Clut
     lines.insert(Int(position) % (lines.size + 1), blank + ",{blank}".repeat(commas % 8))
   }
 
-  expect read(lines.join("\n")) == read(plain)
+  var expected = read(plain)
+  for edit each in expected.people {
+    each.line = 1 + (lines.find_where(line => line.contains(each.job)) else panic("it has a row"))
+  }
+
+  expect read(lines.join("\n")) == expected
 }
 
 // A header and four people, with a column of notes at that position.

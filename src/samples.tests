@@ -2,9 +2,9 @@
 import ./fraction
 import ./people { Group, Person }
 
-pub fn person(job: Str, location: Str, group: Group, pay: Str) -> Person {
+pub fn person(job: Str, location: Str, group: Group, pay: Str, line: Int = 2) -> Person {
   amount = fraction.read_decimal(pay) else panic("a sample's pay is a decimal")
-  Person { job, location, group, pay: amount }
+  Person { line, job, location, group, pay: amount }
 }
 
 // Returns one set of people. Each text has one group's pay, separated by spaces.
