@@ -32,10 +32,14 @@ fn run_on(teams: [Text], arguments: Str) -> CommandResult {
   run_command(arguments, input: "job,location,group,pay\n{teams.join("")}")
 }
 
-fn expect_report(teams: [Text], arguments: Str, expected: Str) {
+fn expect_report(teams: [Text], arguments: Str, expected: Str, warnings: Str = "") {
   with_tool(() => {
-    expect run_on(teams, arguments) == CommandResult { stdout: expected }
+    expect run_on(teams, arguments) == CommandResult { stdout: expected, stderr: warnings }
   })
+}
+
+fn pay_warning(highest_line: Int, lowest_line: Int) -> Text {
+  "paygap: line {highest_line} has more than twenty times the pay of line {lowest_line}, in the same job and location\n"
 }
 
 test "the example, from a file or standard input" with scenarios {
@@ -612,5 +616,68 @@ test "capitals don't decide the order of sets" with scenarios {
 
       {caution}
       """,
+  )
+}
+
+test "pay on the wrong scale gets a warning, and is still ranked as it's written" with scenarios {
+  expect_report(
+    [team("Packer,Berlin", "€950 €951 €952 €953", "€1.200 €1.201 €1.202 €1.203")],
+    "--threshold 0.05",
+    """
+      Compared       1 set, 8 people
+      No comparison  0 sets, 0 people
+      Gap            M ranks lower overall, with a rank sum 8 below what's expected
+      Reassignments  2 of 70 give a gap at least as large, in either direction
+      Probability    0.0285715 (rounded up)
+      Threshold      0.05
+      Result         Flagged: the exact probability is at or below the threshold
+
+      Sets where M ranks lower, largest contribution first
+      Job     Location  F  M  M rank sum  Expected  Gap
+      Packer  Berlin    4  4          10        18    8
+
+      {caution}
+      """,
+    warnings: pay_warning(5, 6),
+  )
+}
+
+test "a zero gets a warning even if it's set aside, and exactly twenty times doesn't"
+    with scenarios {
+  rows = """
+    Cook,Oslo,F,2000
+    Cook,Oslo,M,40000
+    ,,,
+    Nurse,Leeds,F,51000
+    Nurse,Leeds,M,0
+    Nurse,Leeds,M,54000
+    Nurse,Leeds,M,0.00
+    Nurse,Leeds,F,"£54,000"
+
+    """
+  expect_report(
+    [rows],
+    "--threshold 0.05 --max-set 4",
+    """
+      Compared       1 set, 2 people
+      No comparison  0 sets, 0 people
+      Set aside      1 set, 5 people
+      Gap            F ranks lower overall, with a rank sum 0.5 below what's expected
+      Reassignments  2 of 2 give a gap at least as large, in either direction
+      Probability    1
+      Threshold      0.05
+      Result         Not flagged: the exact probability is above the threshold
+
+      Sets where F ranks lower, largest contribution first
+      Job   Location  F  M  F rank sum  Expected  Gap
+      Cook  Oslo      1  1           1       1.5  0.5
+
+      Sets of more than 4 people, set aside and not tested
+      Job    Location  F  M  Gap  Ranks lower
+      Nurse  Leeds     2  3  1.5  M
+
+      {caution}
+      """,
+    warnings: pay_warning(7, 6),
   )
 }
