@@ -681,3 +681,52 @@ test "a zero gets a warning even if it's set aside, and exactly twenty times doe
     warnings: pay_warning(7, 6),
   )
 }
+
+// These are on both sides of twenty times each other, and some are one amount written in two ways.
+table Amount   | written: Str | cents: Int {
+  nothing      | "0"          | 0
+  no_cents     | "0.00"       | 0
+  under_one    | ".99"        | 99
+  one          | "€1"         | 100
+  twenty       | "20"         | 2000
+  twenty_again | "20.0"       | 2000
+  over_twenty  | "20.01"      | 2001
+  salary       | "\"52,000\"" | 5_200_000
+}
+
+// These are in the order to be listed.
+table Workplace    | cells: Str {
+  analysts_in_oslo | "analyst,oslo"
+  analysts_in_york | "analyst,York"
+  keepers_in_oslo  | "Zoo keeper,oslo"
+}
+
+data Entry { workplace: Workplace, is_woman: Bool, amount: Amount }
+type Entries = List<Entry> where 2 <= it.size <= 16
+
+// The model follows the ticket's words, and calls nothing of the program's.
+fn expected_warning(entries: [Entry], workplace: Workplace) -> Text? {
+  set = entries.filter(entry => entry.workplace == workplace)
+  if set.all(entry => entry.is_woman) or set.all(entry => not entry.is_woman) { return none }
+  cents =
+    entries.map(entry => if entry.workplace == workplace { some(entry.amount.cents) } else { none })
+  highest = try set.map(entry => entry.amount.cents).max()
+  lowest = try set.map(entry => entry.amount.cents).min()
+  if highest <= 20 * lowest { return none }
+  pay_warning(2 + try cents.find(highest), 2 + try cents.find(lowest))
+}
+
+test "just the sets whose pay is far apart get warnings, in order" (entries: Entries)
+    with scenarios {
+  if entries.all(entry => entry.is_woman == entries[0].is_woman) { return }  // That's refused.
+  rows = entries.map(
+    entry => "{entry.workplace.cells},{if entry.is_woman { "F" } else { "M" }},{entry.amount.written}\n"
+  )
+  expected = Workplace.all.filter_map(workplace => expected_warning(entries, workplace)).join("")
+  with_tool(() => {
+    for options in ["", "--weighted --max-set 2 --top 1"] {
+      result = run_on(rows, "--threshold 0.05 {options}")
+      expect result.exit_code == 0 and result.stderr == expected
+    }
+  })
+}
