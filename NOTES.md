@@ -53,4 +53,5 @@
 - Sets that contribute equally, are set aside or offer no comparison are listed by job and then location.
   Those, like the two labels, are ordered as they're compared, without case, and by code point: "analyst"
   comes before "Zoo keeper", and that before "Éditeur".
+- Warnings about pay on the wrong scale come in that order too, and before any warning about time.
 - Giving `--threshold`, `--top` or `--max-set` twice is refused.

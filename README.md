@@ -59,6 +59,18 @@ The message gives the line where that row begins. Other cells of several lines a
 *The limit:* a real note of several lines with that many commas is refused too, so take out its line
 breaks or its column. And a swallowed line with too few commas to be a whole row can pass for a note.
 
+**Pay on the wrong scale.** `€1.200` meant as twelve hundred, hourly pay among salaries, a zero for
+missing pay and `52000` cut off at `52` are all ranked as they're written, and can flag the wrong group.
+So each set that offers a comparison, even if it's set aside, gets a line on standard error before the
+counting starts, if its highest pay is more than twenty times its lowest:
+
+    paygap: line 5 has more than twenty times the pay of line 6, in the same job and location
+
+Those are the set's first rows with its highest and its lowest pay. Zero beside any higher pay gets a
+warning. Warnings don't change the report or the exit code.
+*The limit:* a mistake of twenty times or less gets none, such as monthly pay among yearly pay, or `52000`
+cut off at `5200`. And pay that really is that far apart gets one.
+
 **Names that look the same.** Jobs, locations, labels and column names are compared without their case,
 the spaces around them or invisible characters, and any run of spaces counts as one. Control characters
 are invisible, except those that count as spaces, such as tabs and line breaks. `‘` and `’` count as

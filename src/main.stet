@@ -7,7 +7,8 @@ import ./people { Person }
 import ./report
 import ./review
 import ./roster
-import ./sets
+import ./scales
+import ./sets { PaySet }
 import ./threshold { Threshold }
 
 // Runs an exact rank test on pay within each job and location. FILE, or standard input, is CSV with
@@ -35,12 +36,27 @@ fn stop(failure: Failure, message: Str) -> u8 {
   io.report(failure.exit_code, "paygap: {system.unquoted_line(message)}")
 }
 
+fn warn(people: [Person], method: Method) {
+  all_sets = sets.split(people)
+  warn_of_scales(all_sets)
+  warn_of_large_sets(all_sets, method)
+}
+
+fn warn_of_scales(all_sets: [PaySet]) {
+  for set in all_sets {
+    (highest, lowest) = scales.find_mismatch(set) else continue
+    Log.line(
+      "paygap: line {set.people[highest].line} has more than twenty times the pay of line {set.people[lowest].line}, in the same job and location"
+    )
+  }
+}
+
 // Tallying a set with more pairs of people from different groups than this can take seconds, and
 // the time grows as the square of that number.
 const max_quick_pairs = 10_000
 
-fn warn_of_large_sets(people: [Person], method: Method) {
-  for set in sets.split(people) {
+fn warn_of_large_sets(all_sets: [PaySet], method: Method) {
+  for set in all_sets {
     if method.is_too_large(set.people.size) { continue }
     if set.headcount(:first) * set.headcount(:second) > max_quick_pairs and set.obstacle() is none {
       Log.line(
@@ -66,6 +82,9 @@ fn main() -> u8 {
       and (last review.run returned outcome and reported == outcome)
   }
 
+  // The count can take minutes, so the warnings come first.
+  claim before review.run(people, _, _) { warn(people, _) returned _ }
+
   // All of the input is read, and the report is printed whole, with nothing else.
   claim before roster.read(given) {
     last io.Reader.read_all returned contents and given == contents
@@ -83,7 +102,7 @@ fn main() -> u8 {
   staff = roster.read(contents) catch problem { return stop(:bad_data, problem.message()) }
 
   method = Method { is_weighted: options.weighted, max_set: options.max_set }
-  warn_of_large_sets(staff.people, method)
+  warn(staff.people, method)
   outcome = review.run(staff.people, options.threshold, method)
   text =
     report.write(staff, outcome, report.Detail { top: options.top, all_digits: options.all_digits })

@@ -391,6 +391,7 @@ test "formatted and plain pay may be mixed" with scenarios {
 
       {caution}
       """,
+    warnings: pay_warning(7, 6),
   )
 }
 
@@ -431,6 +432,7 @@ test "formatted pay keeps its last digit, with both options" with scenarios {
 
       {caution}
       """,
+    warnings: pay_warning(6, 5),
   )
 }
 
