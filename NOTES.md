@@ -1,9 +1,7 @@
 # Notes
 
 ## Open questions
-- Should two currency signs in one job and location be accepted? Nothing is converted, so ¥9,800,000
-  would rank above $100,000, and $100 would tie with €100, against rules 2 and 6. So for now such a
-  file is still refused, if that set has both groups. Different sets may have different signs.
+None.
 
 ## Rules that must always hold
 1. A label is only ever reassigned among people in the same job and location.
@@ -36,8 +34,8 @@
 - Pay may begin with one of `$`, `€`, `£` and `¥`, and then any number of ordinary spaces (U+0020, so
   no tab or no-break space). Commas may separate thousands before the point: the first group has one
   to three digits and doesn't begin with 0, and the others have three. The threshold takes neither.
-- Pay with no sign is taken to be in its colleagues' currency. A set with only one group is never
-  ranked, so it may have several signs.
+- Two currency signs in a set with both groups refuse the file. Pay with no sign is taken to be in its
+  colleagues' currency. A set with only one group is never ranked, so it may have several signs.
 - A blank cell in one of the four columns, or pay in any other form, refuses the whole file. The
   message about bad pay has no sample amount, which could be someone's. Pay of zero is accepted, and a
   row with nothing in any cell is skipped.

@@ -125,6 +125,10 @@ Proved, for every run that makes a report, with `--weighted`, `--max-set`, both 
 - A cell of pay, without the spaces around it, is read if it has one of the forms above, and only then.
 - No set with both groups has two different currency signs.
 - Each person is in exactly one set, with everyone who has their job and location and nobody else.
+- Sets are sorted by job and then location, as those names are compared.
+- The check for pay on the wrong scale picks out a set exactly when it offers a comparison and someone
+  in it has more than twenty times a colleague's pay. It finds the first people there with the highest
+  and the lowest pay.
 - Each set is compared, is set aside or offers no comparison, and only one of those. If it offers no
   comparison, the reason is true, and leaving it out changes neither the gap nor the probability.
 - A set is set aside exactly when it offers a comparison and has more people than `--max-set`.
@@ -148,8 +152,8 @@ Proved, for every run that makes a report, with `--weighted`, `--max-set`, both 
 
 To check what the probability is claimed to be, read the claims in src/review.stet, and the
 definitions that they use in src/method.stet, src/sets.stet, src/ranks.stet, src/labelings.stet and
-src/outcomes.stet. Those about reading pay are in src/pay.stet and src/currencies.stet. The lemmas in
-src/proofs/ needn't be read. The proofs rely on the claims of Stet's own libraries.
+src/outcomes.stet. Those about reading pay are in src/pay.stet, src/currencies.stet and src/scales.stet.
+The lemmas in src/proofs/ needn't be read. The proofs rely on the claims of Stet's own libraries.
 
 Checked on every run, which stops without a report if a check fails:
 - The counting works with remainders by large primes, and checks its divisions by multiplying back.
@@ -164,6 +168,8 @@ Only tested:
 - Splitting the file into rows and cells, and that no row is read twice. That stray quotes lose nobody is
   tried with two of them in every pair of cells of a small file.
 - Which spellings count as the same name, and that a blank name is refused.
+- That each warning about pay is printed, with the right lines, and that the warnings and the tables keep
+  the order of the sets.
 - That the report shows what was worked out: that each part is in it, including the result, that its
   numbers are printed correctly, and that its tables have the right rows and cells. The tables are
   compared with a separate model on generated files.
@@ -176,3 +182,4 @@ each option and both, for sets of up to 250. At 100,000 people, and at 25,000 wi
 the total exactly, and the probability only against the normal curve.
 
 test/formatted.py checks that 50,000 people give the same report with formatted pay as with plain pay.
+test/untidy.py checks that 50,000 sets in mixed spellings each get their warning, in order.

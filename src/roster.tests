@@ -97,8 +97,8 @@ test "a file is read as it looks" (
   expect read("{header}{others}{job.of(" ")},New York,Group A,3") fails :blank_cell(4, :job)
 }
 
-// What an analyst sees of a character. It has Latin-1, with all the control characters, and the
-// dashes and quotes of General Punctuation.
+// What an analyst sees of a character. This covers Latin-1, which has all the control characters,
+// and the dashes and quotes of General Punctuation.
 fn appearance(char: Char) -> Text {
   match char {
     '\t'..='\r' | '\u{85}' | '\u{a0}' => " "
