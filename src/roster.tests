@@ -220,6 +220,11 @@ test "joined rows are refused by the line where the row begins" {
   expect read("job,location,group,pay,note\n{rows}") fails :joined_rows(5)
 }
 
+test "rows are refused if four ditto marks join them, and share their commas between two cells" {
+  rows = "Cook,Rio,F,1\n\",\",\",2\nNurse,\",M,3\nCook,Rio,M,4\n"
+  expect read(header + rows) fails :joined_rows(3)
+}
+
 test "a row that can't be used is refused by its line" {
   start = "{header}a,b,F,1\na,b,M,2\n"
   expect refusal("{start}a, ,F,3") == "line 4: location is blank"
