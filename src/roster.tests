@@ -205,6 +205,23 @@ test "wherever two stray quotes fall, everyone is read or the file is refused" {
   }
 }
 
+test "whichever cells of two rows are ditto marks, everyone is read or the file is refused" {
+  tidy = rows_with_notes(each(0, 2, 4))
+  (upper, lower) = each((0, 1), (2, 3), (1, 3))
+  width = tidy[0].size
+  for marked in 0..1 << (2 * width) {
+    var rows = copy tidy
+    for at in 0..2 * width {
+      if (marked >> at) & 1 == 1 {
+        rows[if at < width { upper } else { lower }][at % width] = "\""
+      }
+    }
+
+    roster = read(rows.map(row => row.join(",")).join("\n")) catch _ { continue }
+    expect roster.people.size == rows.size - 1
+  }
+}
+
 test "any cell is refused if it has a line break and the header's commas, and not for less" {
   var rows = rows_with_notes(4)
   (row, column) = (each(0, 2), each(0..5))
