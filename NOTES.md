@@ -1,7 +1,11 @@
 # Notes
 
 ## Open questions
-None.
+- Is it right to refuse rows that four or more ditto marks join? `",",",52000` and then `Nurse,",M,53000`
+  would be read as one person, though no one cell has both a line break and the header's commas. The
+  ticket on untidy files says that other cells are still read, but rule 5 outranks that. So a row is also
+  refused if a cell of one line begins and ends with a comma, and two of the row's lines each have the
+  header's commas.
 
 ## Rules that must always hold
 1. A label is only ever reassigned among people in the same job and location.

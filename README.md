@@ -55,7 +55,9 @@ A file can't always say what was meant, so each of these rules has a limit.
 **Stray quotes.** Two lone `"` in one column, such as ditto marks, would make one cell of all the rows
 between them. So a file is refused if any cell, even in the header or an ignored column, has both a
 line break and at least as many commas as separate the header's columns: four commas for five columns.
-The message gives the line where that row begins. Other cells of several lines are read.
+The message gives the line where that row begins. Four or more ditto marks can share those commas between
+cells, so a row is refused too if a cell of one line begins and ends with a comma, and two of the row's
+lines each have that many commas. Other cells of several lines are read.
 *The limit:* a real note of several lines with that many commas is refused too, so take out its line
 breaks or its column. And a swallowed line with too few commas to be a whole row can pass for a note.
 
@@ -166,7 +168,8 @@ Only tested:
 - What a refusal says. That none repeats a cell of a person's row is tried on generated files, with
   cells lost and columns swapped.
 - Splitting the file into rows and cells, and that no row is read twice. That stray quotes lose nobody is
-  tried with two of them in every pair of cells of a small file.
+  tried with two of them in every pair of cells of a small file, and with ditto marks in any cells of
+  two rows.
 - Which spellings count as the same name, and that a blank name is refused.
 - That each warning about pay is printed, with the right lines, and that the warnings and the tables keep
   the order of the sets.

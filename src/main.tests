@@ -493,7 +493,7 @@ test "two stray quotes never lose the people between them" with scenarios {
   with_tool(() => {
     expect run_command("--threshold 0.05", input: input) == CommandResult {
       exit_code: 1,
-      stderr: "paygap: line {line}: a stray quote may have joined rows, since a cell has a line break and enough commas for a whole row\n",
+      stderr: "paygap: line {line}: a stray quote may have joined rows, since there's a line break between quotes, with enough commas for a whole row\n",
     }
   })
 }

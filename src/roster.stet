@@ -33,7 +33,7 @@ pub fn Problem.message(self) -> Text {
   match self {
     :not_utf8 => "the file isn't UTF-8 text"
     :bad_csv(error) => "{error}"
-    :joined_rows(line) => "line {line}: a stray quote may have joined rows, since a cell has a line break and enough commas for a whole row"
+    :joined_rows(line) => "line {line}: a stray quote may have joined rows, since there's a line break between quotes, with enough commas for a whole row"
     :missing_column(column) => "the header has no {column.name} column. It needs job, location, group and pay, separated by commas"
     :repeated_column(column) => "the header has more than one {column.name} column"
     :blank_cell(line, column) => "line {line}: {column.name} is blank"
@@ -151,6 +151,14 @@ fn may_join_rows(value: Str, column_count: Size) -> Bool {
   (value.has('\n') or value.has('\r')) and value.count(",") >= column_count - 1
 }
 
+// Two ditto marks on one line make a cell that begins and ends with a comma. If others then join
+// that line to the next, their cell is short of those commas, though each line still has a whole
+// row's.
+fn has_chained_dittos(row: [Text], column_count: Size) -> Bool {
+  row.any(value => value.starts_with(",") and value.ends_with(",") and not value.has('\n'))
+    and row.join(",").lines().count(line => line.count(",") >= column_count - 1) >= 2
+}
+
 spec fn skips_only_blank_rows() -> Bool {
   after csv.Reader.next(advanced) returned has_row {
     not has_row
@@ -195,7 +203,8 @@ fn read_rows(text: Str) -> Roster {
     if reader.row.all(value => value.is_blank()) { continue }
 
     column_count = found_header?.names.size else reader.row.size
-    if reader.row.any(value => may_join_rows(value, column_count)) {
+    if reader.row.any(value => may_join_rows(value, column_count))
+        or has_chained_dittos(reader.row, column_count) {
       fail Problem.joined_rows(reader.line)
     }
 

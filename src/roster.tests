@@ -242,6 +242,11 @@ test "rows are refused if four ditto marks join them, and share their commas bet
   expect read(header + rows) fails :joined_rows(3)
 }
 
+test "commas in a row's other cells don't count against a note of several lines" {
+  row = each("a,b,\"x, y, z\nv, w\",F,\"1,250,000\"", "\",a,,,\",b,\",x\ny,\",F,1")
+  expect refusal("job,location,note,group,pay\n{row}\na,b,,M,2") == "accepted"
+}
+
 test "a row that can't be used is refused by its line" {
   start = "{header}a,b,F,1\na,b,M,2\n"
   expect refusal("{start}a, ,F,3") == "line 4: location is blank"
