@@ -37,16 +37,20 @@ fn stop(failure: Failure, message: Str) -> u8 {
 }
 
 fn warn(people: [Person], method: Method) {
-  all_sets = sets.split(people)
-  warn_of_scales(all_sets)
-  warn_of_large_sets(all_sets, method)
-}
-
-fn warn_of_scales(all_sets: [PaySet]) {
-  for set in all_sets {
+  var notable = sets.gather(people)
+  notable.retain(set => scales.find_mismatch(set) is not none or is_slow(set, method))
+  listed = sets.in_order(notable)
+  for set in listed {
     (highest, lowest) = scales.find_mismatch(set) else continue
     Log.line(
       "paygap: line {set.people[highest].line} has more than twenty times the pay of line {set.people[lowest].line}, in the same job and location"
+    )
+  }
+
+  for set in listed {
+    if not is_slow(set, method) { continue }
+    Log.line(
+      "paygap: {set.job} in {set.location} has {set.people.size} people, so an exact count may take much time and memory (--max-set can set it aside)"
     )
   }
 }
@@ -55,15 +59,10 @@ fn warn_of_scales(all_sets: [PaySet]) {
 // the time grows as the square of that number.
 const max_quick_pairs = 10_000
 
-fn warn_of_large_sets(all_sets: [PaySet], method: Method) {
-  for set in all_sets {
-    if method.is_too_large(set.people.size) { continue }
-    if set.headcount(:first) * set.headcount(:second) > max_quick_pairs and set.obstacle() is none {
-      Log.line(
-        "paygap: {set.job} in {set.location} has {set.people.size} people, so an exact count may take much time and memory (--max-set can set it aside)"
-      )
-    }
-  }
+fn is_slow(set: PaySet, method: Method) -> Bool {
+  not method.is_too_large(set.people.size)
+    and set.headcount(:first) * set.headcount(:second) > max_quick_pairs
+    and set.obstacle() is none
 }
 
 fn main() -> u8 {
