@@ -4,6 +4,8 @@ import server/scenarios { CommandResult, run_command }
 const example: [u8] = embed "../examples/pay.csv"
 const example_report: [u8] = embed "../examples/report.txt"
 
+const usual_header = "job,location,group,pay"
+
 const caution = """
   The probability is how often a gap this large would arise if labels were dealt at random within
   each set. It doesn't show what caused a gap or how much money is involved, and a result that
@@ -23,18 +25,31 @@ fn usage_error(message: Str) -> CommandResult {
 }
 
 // Returns one set's rows. Each text has one group's pay, separated by spaces.
-fn team(job_and_location: Str, women: Str, men: Str) -> Text {
+fn csv_rows(job_and_location: Str, women: Str, men: Str) -> Text {
   women.words().map(pay => "{job_and_location},F,{pay}\n").join("")
     + men.words().map(pay => "{job_and_location},M,{pay}\n").join("")
 }
 
-fn run_on(teams: [Text], arguments: Str) -> CommandResult {
-  run_command(arguments, input: "job,location,group,pay\n{teams.join("")}")
+fn run_on(rows: [Text], arguments: Str, header: Str = usual_header) -> CommandResult {
+  run_command(arguments, input: "{header}\n{rows.join("")}")
 }
 
-fn expect_report(teams: [Text], arguments: Str, expected: Str, warnings: Str = "") {
+fn expect_report(
+  rows: [Text],
+  arguments: Str,
+  expected: Str,
+  warnings: Str = "",
+  header: Str = usual_header,
+) {
   with_tool(() => {
-    expect run_on(teams, arguments) == CommandResult { stdout: expected, stderr: warnings }
+    expect run_on(rows, arguments, header) == CommandResult { stdout: expected, stderr: warnings }
+  })
+}
+
+fn expect_refusal(rows: Str, message: Str, header: Str = usual_header) {
+  with_tool(() => {
+    expect run_on([rows], "--threshold 0.05", header)
+      == CommandResult { exit_code: 1, stderr: "paygap: {message}\n" }
   })
 }
 
@@ -89,7 +104,7 @@ test "input that can't be used gives no report" with scenarios {
 test "a large set gets a warning, and is still counted exactly" with scenarios {
   with_tool(() => {
     rows = "Agent,Rio,F,1\n".repeat(101) + "Agent,Rio,M,1\n".repeat(100) + "Agent,Rio,M,2\n"
-    result = run_command("--threshold 0.05", input: "job,location,group,pay\n{rows}")
+    result = run_on([rows], "--threshold 0.05")
     expect result.stderr
       == "paygap: Agent in Rio has 202 people, so an exact count may take much time and memory (--max-set can set it aside)\n"
     expect result.exit_code == 0 and result.stdout.contains("Probability    1\n")
@@ -98,9 +113,9 @@ test "a large set gets a warning, and is still counted exactly" with scenarios {
 
 test "a large set gets no warning once it's set aside" with scenarios {
   with_tool(() => {
-    teams = [team("Agent,Rio", "1 ".repeat(101), "1 ".repeat(100) + "2")]
-    expect run_on(teams, "--threshold 0.05 --max-set 202").stderr.contains("has 202 people")
-    result = run_on(teams, "--threshold 0.05 --max-set 201")
+    rows = [csv_rows("Agent,Rio", "1 ".repeat(101), "1 ".repeat(100) + "2")]
+    expect run_on(rows, "--threshold 0.05 --max-set 202").stderr.contains("has 202 people")
+    result = run_on(rows, "--threshold 0.05 --max-set 201")
     expect result.stderr == "" and result.stdout.contains("Set aside      1 set, 202 people\n")
   })
 }
@@ -123,9 +138,9 @@ test "--max-set only adds a line if no set is larger" with scenarios {
 }
 
 test "there's no probability if every comparison is set aside" with scenarios {
-  teams = [team("Agent,Cork", "30", "31 32"), team("Nurse,Cork", "40", "")]
+  rows = [csv_rows("Agent,Cork", "30", "31 32"), csv_rows("Nurse,Cork", "40", "")]
   expect_report(
-    teams,
+    rows,
     "--threshold 0.05 --max-set 2{each("", " --weighted")}",
     """
       Compared       0 sets, 0 people
@@ -180,15 +195,15 @@ test "the example, with weights" with scenarios {
 }
 
 test "contributors are ordered and cut by weighted gap" with scenarios {
-  teams = [
-    team("Agent,Cork", "44", "30 31 32 33 34 35 36 37 38 39 40 41 42 43"),
-    team("Buyer,Oslo", "50", "52"),
-    team("Clerk,Oslo", "20", "21 22"),
-    team("Driver,Oslo", "25 27", "26 28"),
-    team("Editor,Oslo", "31", "30 32 33 34"),
+  rows = [
+    csv_rows("Agent,Cork", "44", "30 31 32 33 34 35 36 37 38 39 40 41 42 43"),
+    csv_rows("Buyer,Oslo", "50", "52"),
+    csv_rows("Clerk,Oslo", "20", "21 22"),
+    csv_rows("Driver,Oslo", "25 27", "26 28"),
+    csv_rows("Editor,Oslo", "31", "30 32 33 34"),
   ]
   expect_report(
-    teams,
+    rows,
     "--threshold 0.05 --weighted --top 3",
     """
       Compared       5 sets, 29 people
@@ -217,9 +232,9 @@ test "contributors are ordered and cut by weighted gap" with scenarios {
 }
 
 test "weighted gaps can cancel" with scenarios {
-  teams = [team("Buyer,Oslo", "52", "50"), team("Editor,Oslo", "31", "30 32 33 34")]
+  rows = [csv_rows("Buyer,Oslo", "52", "50"), csv_rows("Editor,Oslo", "31", "30 32 33 34")]
   expect_report(
-    teams,
+    rows,
     "--threshold 0.05 --weighted",
     """
       Compared       2 sets, 7 people
@@ -245,12 +260,12 @@ test "weighted gaps can cancel" with scenarios {
 }
 
 test "a weight that ends in a half is rounded up" with scenarios {
-  teams = [
-    team("Agent,Cork", "10", "11 ".repeat(46)),
-    team("Packer,Leeds", "10", "11 ".repeat(239)),
+  rows = [
+    csv_rows("Agent,Cork", "10", "11 ".repeat(46)),
+    csv_rows("Packer,Leeds", "10", "11 ".repeat(239)),
   ]
   expect_report(
-    teams,
+    rows,
     "--threshold 1/11280 --weighted",
     """
       Compared       2 sets, 287 people
@@ -273,17 +288,17 @@ test "a weight that ends in a half is rounded up" with scenarios {
 }
 
 test "--weighted and --max-set work together" with scenarios {
-  teams = [
-    team("Agent,Cork", "33 34 35", "30 31 33"),
-    team("Buyer,Oslo", "50 51", "52 53"),
-    team("Clerk,Oslo", "20", "21 22"),
-    team("Driver,Oslo", "25 29", "26 27 28"),
-    team("Nurse,Cork", "40 41 42 43 44", ""),
-    team("Packer,Leeds", "12 12", "12 12 12"),
-    team("Tutor,Cork", "30", "31"),
+  rows = [
+    csv_rows("Agent,Cork", "33 34 35", "30 31 33"),
+    csv_rows("Buyer,Oslo", "50 51", "52 53"),
+    csv_rows("Clerk,Oslo", "20", "21 22"),
+    csv_rows("Driver,Oslo", "25 29", "26 27 28"),
+    csv_rows("Nurse,Cork", "40 41 42 43 44", ""),
+    csv_rows("Packer,Leeds", "12 12", "12 12 12"),
+    csv_rows("Tutor,Cork", "30", "31"),
   ]
   expect_report(
-    teams,
+    rows,
     "--threshold 1/18 --weighted --max-set 4",
     """
       Compared       3 sets, 9 people
@@ -436,13 +451,6 @@ test "formatted pay keeps its last digit, with both options" with scenarios {
   )
 }
 
-fn expect_refusal(rows: Str, message: Str) {
-  with_tool(() => {
-    expect run_on([rows], "--threshold 0.05")
-      == CommandResult { exit_code: 1, stderr: "paygap: {message}\n" }
-  })
-}
-
 test "bad pay is refused by its line, with the forms that are accepted" with scenarios {
   (line, rows) = each(
     (3, "Analyst,Berlin,F,€19.50\nAnalyst,Berlin,M,\"€18,75\"\n"),
@@ -473,7 +481,6 @@ test "two currencies are never ranked together" with scenarios {
 
 test "two stray quotes never lose the people between them" with scenarios {
   in_note = """
-    job,location,group,pay,note
     Nurse,Leeds,F,55000,nights
     Nurse,Leeds,M,51000,"
     Nurse,Leeds,F,40000,
@@ -482,31 +489,29 @@ test "two stray quotes never lose the people between them" with scenarios {
 
     """
   in_job = """
-    job,location,group,pay
     Nurse,Leeds,F,51000
     Nurse,Leeds,M,54000
     ",Leeds,F,52000
     ",Leeds,M,53000
 
     """
-  (line, input) = each((3, in_note), (4, in_job))
-  with_tool(() => {
-    expect run_command("--threshold 0.05", input: input) == CommandResult {
-      exit_code: 1,
-      stderr: "paygap: line {line}: a stray quote may have joined rows, since there's a line break between quotes, with enough commas for a whole row\n",
-    }
-  })
+  (line, header, rows) =
+    each((3, "job,location,group,pay,note", in_note), (4, usual_header, in_job))
+  expect_refusal(
+    rows,
+    "line {line}: a stray quote may have joined rows, since there's a line break between quotes, with enough commas for a whole row",
+    header,
+  )
 }
 
 test "a note may have several lines, many commas or a quote" with scenarios {
-  input = [
-    "job,location,group,pay,note\n",
+  rows: List<Text> = [
     "Nurse,Leeds,F,55000,\"nights, weekends,\nand on call, by rota\"\n",
     "Nurse,Leeds,M,51000,\"Mon, Tue, Wed, Thu, Fri\"\n",
     "Nurse,Leeds,F,40000,\"\"\"\"\n",
     "Nurse,Leeds,M,60000,\n",
     "Nurse,Leeds,F,52000,\n",
-  ].join("")
+  ]
   expected = """
     Compared       1 set, 5 people
     No comparison  0 sets, 0 people
@@ -522,14 +527,11 @@ test "a note may have several lines, many commas or a quote" with scenarios {
 
     {caution}
     """
-  with_tool(() => {
-    expect run_command("--threshold 0.05", input: input) == CommandResult { stdout: expected }
-  })
+  expect_report(rows, "--threshold 0.05", expected, header: "job,location,group,pay,note")
 }
 
 test "a row that has lost its group cell is refused without its pay" with scenarios {
-  input = """
-    job,location,group,pay,bonus
+  rows = """
     Nurse,Leeds,F,"$51,000.00",500
     Nurse,Leeds,f,"$51,500.00",500
     Nurse,Leeds,M,"$52,000.00",500
@@ -537,12 +539,11 @@ test "a row that has lost its group cell is refused without its pay" with scenar
     Nurse,Leeds,"$53,250.75",500,
 
     """
-  with_tool(() => {
-    expect run_command("--threshold 0.05", input: input) == CommandResult {
-      exit_code: 1,
-      stderr: "paygap: line 6: this is a third group label, after those on lines 2 and 4\n",
-    }
-  })
+  expect_refusal(
+    rows,
+    "line 6: this is a third group label, after those on lines 2 and 4",
+    header: "job,location,group,pay,bonus",
+  )
 }
 
 test "swapped columns are refused without anyone's pay" with scenarios {
@@ -553,18 +554,18 @@ test "swapped columns are refused without anyone's pay" with scenarios {
 }
 
 test "names that look the same don't split a team" with scenarios {
-  teams = [
-    team("Nurse - ICU,St John's", "50000", ""),
-    team("Nurse - ICU\u{1f},St John's", "51000", ""),
-    team("Nurse – ICU,St John’s", "52000", ""),
-    team("Nur\u{7f}se\t- ICU,St John‘s", "53000", ""),
-    team("Nurse - ICU,St John’s", "", "54000"),
-    team("Nurse - ICU\u{1f},St John’s", "", "55000"),
-    team("Nurse – ICU,St John's", "", "56000"),
-    team("Nur\u{7f}se\t- ICU,St John's", "", "57000"),
+  rows = [
+    csv_rows("Nurse - ICU,St John's", "50000", ""),
+    csv_rows("Nurse - ICU\u{1f},St John's", "51000", ""),
+    csv_rows("Nurse – ICU,St John’s", "52000", ""),
+    csv_rows("Nur\u{7f}se\t- ICU,St John‘s", "53000", ""),
+    csv_rows("Nurse - ICU,St John’s", "", "54000"),
+    csv_rows("Nurse - ICU\u{1f},St John’s", "", "55000"),
+    csv_rows("Nurse – ICU,St John's", "", "56000"),
+    csv_rows("Nur\u{7f}se\t- ICU,St John's", "", "57000"),
   ]
   expect_report(
-    teams,
+    rows,
     "--threshold 0.05",
     """
       Compared       1 set, 8 people
@@ -585,16 +586,16 @@ test "names that look the same don't split a team" with scenarios {
 }
 
 test "capitals don't decide the order of sets" with scenarios {
-  teams = [
-    team("Zoo keeper,Leeds", "30000", "31000"),
-    team("analyst,Leeds", "40000", ""),
-    team("Analyst,Leeds", "", "41000"),
-    team("Cook,York", "25000", ""),
-    team("Cook,oslo", "", "26000"),
-    team("buyer,York", "35000", ""),
+  rows = [
+    csv_rows("Zoo keeper,Leeds", "30000", "31000"),
+    csv_rows("analyst,Leeds", "40000", ""),
+    csv_rows("Analyst,Leeds", "", "41000"),
+    csv_rows("Cook,York", "25000", ""),
+    csv_rows("Cook,oslo", "", "26000"),
+    csv_rows("buyer,York", "35000", ""),
   ]
   expect_report(
-    teams,
+    rows,
     "--threshold 0.05 --top 1",
     """
       Compared       2 sets, 4 people
@@ -623,7 +624,7 @@ test "capitals don't decide the order of sets" with scenarios {
 
 test "pay on the wrong scale gets a warning, and is still ranked as it's written" with scenarios {
   expect_report(
-    [team("Packer,Berlin", "€950 €951 €952 €953", "€1.200 €1.201 €1.202 €1.203")],
+    [csv_rows("Packer,Berlin", "€950 €951 €952 €953", "€1.200 €1.201 €1.202 €1.203")],
     "--threshold 0.05",
     """
       Compared       1 set, 8 people
@@ -706,7 +707,7 @@ table Workplace    | cells: Str {
 data Entry { workplace: Workplace, is_woman: Bool, amount: Amount }
 type Entries = List<Entry> where 2 <= it.size <= 16
 
-// The model follows the ticket's words, and calls nothing of the program's.
+// The model follows "Pay on the wrong scale" in README.md, and calls nothing of the program's.
 fn expected_warning(entries: [Entry], workplace: Workplace) -> Text? {
   set = entries.filter(entry => entry.workplace == workplace)
   if set.all(entry => entry.is_woman) or set.all(entry => not entry.is_woman) { return none }
