@@ -148,3 +148,36 @@ test "two currencies are never ranked together" with scenarios {
     "line 3: pay has a different currency sign from line 2, in the same job and location. Nothing is converted, so they can't be ranked together",
   )
 }
+
+const two_currencies_in_one_group = """
+  Engineer,Remote,F,"$100,000"
+  Engineer,Remote,F,"¥9,800,000"
+  Cook,Oslo,M,25000
+
+  """
+
+test "a set with only one group may have two currencies" with scenarios {
+  expect_report(
+    [two_currencies_in_one_group],
+    "--threshold 0.05",
+    """
+      Compared       0 sets, 0 people
+      No comparison  2 sets, 3 people
+      Threshold      0.05
+      Result         Not flagged: no set offers a comparison
+
+      Sets that offer no comparison
+      Job       Location  F  M  Reason
+      Cook      Oslo      0  1  everyone is in group M
+      Engineer  Remote    2  0  everyone is in group F
+
+      """,
+  )
+}
+
+test "two currencies in one group are refused once the other group joins the set" with scenarios {
+  expect_refusal(
+    "{two_currencies_in_one_group}Engineer,Remote,M,90000\n",
+    "line 3: pay has a different currency sign from line 2, in the same job and location. Nothing is converted, so they can't be ranked together",
+  )
+}

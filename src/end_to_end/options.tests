@@ -1,6 +1,6 @@
 // What each option accepts and does, apart from --weighted.
 import server/scenarios { CommandResult, run_command }
-import ../main { csv_rows, example_report, expect_report, with_tool }
+import ../main { caution, csv_rows, example_report, expect_report, run_on, with_tool }
 
 fn usage_error(message: Str) -> CommandResult {
   CommandResult { exit_code: 2, stderr: "paygap: {message} (see --help)\n" }
@@ -9,6 +9,8 @@ fn usage_error(message: Str) -> CommandResult {
 test "nothing is reported without exactly one threshold" with scenarios {
   with_tool(() => {
     expect run_command("pay.csv") == usage_error("--threshold is needed")
+    expect run_on([csv_rows("Nurse,Leeds", "51000", "52000")], "")
+      == usage_error("--threshold is needed")
     expect run_command("--threshold 5 pay.csv")
       == usage_error("--threshold must be above 0 and below 1, such as 0.05 or 1/60")
     twice = run_command("--threshold 0.01 --threshold 0.05 pay.csv")
@@ -22,6 +24,44 @@ test "--top shortens the lists" with scenarios {
       .contains("and 2 more, with a total gap of 3\n")
     expect run_command("--threshold 0.05 --top 0 pay.csv").exit_code == 2
   })
+}
+
+test "counts of 31 digits are only printed with --all-digits" with scenarios {
+  rows = List.filled_by(
+    100,
+    at => csv_rows("Job {at.zero_pad(3)},Oslo", if at == 0 { "42" } else { "40" }, "41"),
+  )
+  (option, counts) = each(
+    ("", "counted exactly, to 31 digits, which --all-digits prints"),
+    (
+      "--all-digits",
+      "202 of 1267650600228229401496703205376 give a gap at least as large, in either direction",
+    ),
+  )
+  expect_report(
+    rows,
+    "--threshold 0.05 --top 1 {option}",
+    """
+      Compared       100 sets, 200 people
+      No comparison  0 sets, 0 people
+      Gap            F ranks lower overall, with a rank sum 49 below what's expected
+      Reassignments  {counts}
+      Probability    1.5935e-28 (rounded up)
+      Threshold      0.05
+      Result         Flagged: the exact probability is at or below the threshold
+
+      Sets where F ranks lower, largest contribution first
+      Job      Location  F  M  F rank sum  Expected  Gap
+      Job 001  Oslo      1  1           1       1.5  0.5
+      and 98 more, with a total gap of 49
+
+      Sets where M ranks lower, largest contribution first
+      Job      Location  F  M  M rank sum  Expected  Gap
+      Job 000  Oslo      1  1           1       1.5  0.5
+
+      {caution}
+      """,
+  )
 }
 
 test "--max-set takes one whole number, from 2 up" with scenarios {

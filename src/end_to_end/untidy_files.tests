@@ -2,6 +2,10 @@
 import server/scenarios
 import ../main { caution, csv_rows, expect_refusal, expect_report, usual_header }
 
+fn joined_rows(line: Int) -> Text {
+  "line {line}: a stray quote may have joined rows, since there's a line break between quotes, with enough commas for a whole row"
+}
+
 test "two stray quotes never lose the people between them" with scenarios {
   in_note = """
     Nurse,Leeds,F,55000,nights
@@ -20,11 +24,18 @@ test "two stray quotes never lose the people between them" with scenarios {
     """
   (line, header, rows) =
     each((3, "job,location,group,pay,note", in_note), (4, usual_header, in_job))
-  expect_refusal(
-    rows,
-    "line {line}: a stray quote may have joined rows, since there's a line break between quotes, with enough commas for a whole row",
-    header,
-  )
+  expect_refusal(rows, joined_rows(line), header)
+}
+
+test "four ditto marks don't make one person of two" with scenarios {
+  rows = """
+    Nurse,Leeds,F,51000
+    ",",",52000
+    Nurse,",M,53000
+    Nurse,Leeds,M,54000
+
+    """
+  expect_refusal(rows, joined_rows(3))
 }
 
 test "a note may have several lines, many commas or a quote" with scenarios {
@@ -72,6 +83,49 @@ test "a row that has lost its group cell is refused without its pay" with scenar
 test "swapped columns are refused without anyone's pay" with scenarios {
   expect_refusal(
     "Nurse,Leeds,51000,1\nNurse,Leeds,51000,2\n",
+    "there have to be two group labels, but every row has the same one",
+  )
+}
+
+test "an export may have a byte-order mark, CR LF, and columns in any case and order"
+    with scenarios {
+  rows: List<Text> = [
+    "31,1,Women,Leeds,\"Nurse, night\"\r\n",
+    "32,2,men,Leeds,\"Nurse, night\"\r\n",
+    "33,3,men,Leeds,\"Nurse, night\"\r\n",
+    "23,4,Women,Oslo,\"Cook\"\r\n",
+    "22,5,Women,Oslo,\"Cook\"\r\n",
+    "21,6,men,Oslo,\"Cook\"\r\n",
+  ]
+  expect_report(
+    rows,
+    "--threshold 0.05 -",
+    """
+      Compared       2 sets, 6 people
+      No comparison  0 sets, 0 people
+      Gap            neither group ranks lower overall
+      Reassignments  9 of 9 give a gap at least as large, in either direction
+      Probability    1
+      Threshold      0.05
+      Result         Not flagged: the exact probability is above the threshold
+
+      Sets where men ranks lower, largest contribution first
+      Job   Location  men  Women  men rank sum  Expected  Gap
+      Cook  Oslo        1      2             1         2    1
+
+      Sets where Women ranks lower, largest contribution first
+      Job           Location  men  Women  Women rank sum  Expected  Gap
+      Nurse, night  Leeds       2      1               1         2    1
+
+      {caution}
+      """,
+    header: "\u{feff}Pay,id, Group ,LOCATION,job\r",
+  )
+}
+
+test "two spellings of one label aren't two groups" with scenarios {
+  expect_refusal(
+    "Nurse,Leeds,F,51000\nNurse,Leeds,f,52000\n",
     "there have to be two group labels, but every row has the same one",
   )
 }
