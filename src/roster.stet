@@ -6,6 +6,7 @@ import ./currencies
 import ./names
 import ./pay { Pay }
 import ./people { Group, Person }
+import ./stray_quotes
 
 // `labels` has the first group's label and then the second's, in alphabetical order.
 pub data Roster { labels: [Text; 2], people: List<Person> }
@@ -145,20 +146,6 @@ fn read_row(reader: csv.Reader, header: Header) -> Row {
   Row { line: reader.line, job, location, label, pay: paid }
 }
 
-// Two stray quotes in one column are valid CSV. They make one cell of all that's between them,
-// which is a line break and at least a row's worth of commas.
-fn may_join_rows(value: Str, column_count: Size) -> Bool {
-  (value.has('\n') or value.has('\r')) and value.count(",") >= column_count - 1
-}
-
-// Two ditto marks on one line make a cell that begins and ends with a comma. If others then join
-// that line to the next, their cell is short of those commas, though each line still has a whole
-// row's.
-fn has_chained_dittos(row: [Text], column_count: Size) -> Bool {
-  row.any(value => value.starts_with(",") and value.ends_with(",") and not value.has('\n'))
-    and row.join(",").lines().count(line => line.count(",") >= column_count - 1) >= 2
-}
-
 spec fn skips_only_blank_rows() -> Bool {
   after csv.Reader.next(advanced) returned has_row {
     not has_row
@@ -203,8 +190,7 @@ fn read_rows(text: Str) -> Roster {
     if reader.row.all(value => value.is_blank()) { continue }
 
     column_count = found_header?.names.size else reader.row.size
-    if reader.row.any(value => may_join_rows(value, column_count))
-        or has_chained_dittos(reader.row, column_count) {
+    if stray_quotes.may_have_joined(reader.row, column_count) {
       fail Problem.joined_rows(reader.line)
     }
 
