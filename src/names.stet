@@ -13,6 +13,8 @@ pub fn key(name: Str) -> Text {
   unicode.name_key(unicode.words(visible).join(" "))
 }
 
+pub spec fn is_same_name(a: Str, b: Str) -> Bool { key(a) == key(b) }
+
 pub fn is_blank(name: Str) -> Bool {
   name.chars.all(char => char.is_space() or is_invisible(char))
 }
@@ -30,4 +32,21 @@ fn plain_form(char: Char) -> Char {
     '–' => '-'  // This is the en dash.
     else => char
   }
+}
+
+// Keeps the first spelling of each name, so that "Nurse" and "NURSE" become the same text.
+pub type Spellings { by_key: Map<Text, Text> }
+  claim every stored_key, spelling in @by_key { key(spelling) == stored_key }
+
+pub fn Spellings.new() -> Spellings { Spellings { by_key: Map() } }
+
+pub spec fn Spellings.keeps(self, name: Str) -> Bool {
+  @by_key.get(key(name)) is some(kept) and kept == name
+}
+
+pub fn Spellings.unify(edit self, name: Str) -> Text {
+  claim is_same_name(result, name), @keeps(result)
+  claim every stored_key, spelling in old @by_key { @by_key.get(stored_key) == spelling }
+
+  @by_key.get_or_insert(key(name), name)
 }

@@ -3,7 +3,7 @@
 import csv
 import unicode
 import ./currencies
-import ./names
+import ./names { Spellings, is_same_name }
 import ./pay { Pay }
 import ./people { Group, Person }
 import ./stray_quotes
@@ -49,8 +49,6 @@ pub fn Problem.message(self) -> Text {
 // What one row of the file says, as it's spelled there.
 data Row { line: Int, job: Text, location: Text, label: Text, pay: Pay }
 
-spec fn is_same_name(a: Str, b: Str) -> Bool { names.key(a) == names.key(b) }
-
 // There's one person for each row, whose group is shown by the label on that row.
 spec fn Roster.matches(self, rows: [Row?]) -> Bool {
   @people.size == rows.size
@@ -80,21 +78,6 @@ spec fn is_from(found: Row?, person: Person, label: Str) -> Bool {
 // The rows that this call has read so far, in order. One that couldn't be read is none.
 spec fn rows_read() -> [Row?] { read_row.calls.map(call => call.result) }
 
-// Keeps the first spelling of each name, so that "Nurse" and "NURSE" become the same text.
-type Spellings { by_key: Map<Text, Text> = Map() }
-  claim every key, spelling in @by_key { names.key(spelling) == key }
-
-spec fn Spellings.keeps(self, name: Str) -> Bool {
-  @by_key.get(names.key(name)) is some(kept) and kept == name
-}
-
-fn Spellings.unify(edit self, name: Str) -> Text {
-  claim is_same_name(result, name), @keeps(result)
-  claim every key, spelling in old @by_key { @by_key.get(key) == spelling }
-
-  @by_key.get_or_insert(names.key(name), name)
-}
-
 spec fn is_column(header: [Text], at: Int, column: Column) -> Bool {
   header.get(at) is some(name) and names.key(name) == column.name
 }
@@ -107,15 +90,18 @@ fn find_column(header: [Text], column: Column) -> Int {
   keys.find_where(name => name == column.name) else fail Problem.missing_column(column)
 }
 
-// `positions` says where each Column is among the names.
-type Header { names: List<Text>, positions: List<Int> }
+// `positions` says where each Column is among the headings.
+type Header { headings: List<Text>, positions: List<Int> }
   claim @positions.size == Column.all.size
-  claim every column: Column { is_column(@names, @positions[Int(column)], column) }
+  claim every column: Column { is_column(@headings, @positions[Int(column)], column) }
 
 fn read_header(reader: csv.Reader) -> Header {
-  claim if succeeds { result.names == reader.row }
+  claim if succeeds { result.headings == reader.row }
 
-  Header { names: reader.row, positions: Column.all.map(column => find_column(reader.row, column)) }
+  Header {
+    headings: reader.row,
+    positions: Column.all.map(column => find_column(reader.row, column)),
+  }
 }
 
 fn cell(reader: csv.Reader, header: Header, column: Column) -> Str {
@@ -126,7 +112,7 @@ fn cell(reader: csv.Reader, header: Header, column: Column) -> Str {
 
 fn read_row(reader: csv.Reader, header: Header) -> Row {
   // Otherwise a pay of 52,000 with no quotes would be read as 52.
-  claim if succeeds { reader.row.size == header.names.size }
+  claim if succeeds { reader.row.size == header.headings.size }
   claim if succeeds {
     result.line == reader.line
       and result.job == unicode.trim(reader.row[header.positions[Int(Column.job)]])
@@ -135,7 +121,7 @@ fn read_row(reader: csv.Reader, header: Header) -> Row {
       and pay.read(unicode.trim(reader.row[header.positions[Int(Column.pay)]])) == result.pay
   }
 
-  if reader.row.size != header.names.size {
+  if reader.row.size != header.headings.size {
     fail csv.ParseError { line: reader.line, kind: :wrong_cell_count }
   }
 
@@ -171,7 +157,7 @@ fn read_rows(text: Str) -> Roster {
   claim read_header.calls.size <= 1
 
   var reader = csv.reader(text, ','), found_header: Header? = none
-  var jobs = Spellings {}, locations = Spellings {}, spellings = Spellings {}
+  var jobs = Spellings(), locations = Spellings(), label_spellings = Spellings()
   var labels = List<Text>(), people = List<Person>()
   while reader.next() {
     invariant skips_only_blank_rows(), read_header.calls.size == Int(found_header is not none)
@@ -183,13 +169,13 @@ fn read_rows(text: Str) -> Roster {
         and is_from(rows_read()[at], person, labels[Int(person.group)])
     }
 
-    invariant every label in labels { spellings.keeps(label) }
+    invariant every label in labels { label_spellings.keeps(label) }
     invariant every person in people { jobs.keeps(person.job) and locations.keeps(person.location) }
 
     // A spreadsheet exports an empty row as a line of commas.
     if reader.row.all(value => value.is_blank()) { continue }
 
-    column_count = found_header?.names.size else reader.row.size
+    column_count = found_header?.headings.size else reader.row.size
     if stray_quotes.may_have_joined(reader.row, column_count) {
       fail Problem.joined_rows(reader.line)
     }
@@ -202,7 +188,7 @@ fn read_rows(text: Str) -> Roster {
     row = read_row(reader, header)
     job = jobs.unify(row.job)
     location = locations.unify(row.location)
-    label = spellings.unify(row.label)
+    label = label_spellings.unify(row.label)
     labels.push_unique(label)
     if labels.size > 2 {
       second = people.first_where(person => person.group == :second)
