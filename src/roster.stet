@@ -8,8 +8,10 @@ import ./pay { Pay }
 import ./people { Group, Person }
 import ./stray_quotes
 
-// `labels` has the first group's label and then the second's, in alphabetical order.
-pub data Roster { labels: [Text; 2], people: List<Person> }
+// `labels` has the first group's label and then the second's.
+pub type Roster { pub readonly labels: [Text; 2], pub readonly people: List<Person> }
+  // The order of the rows mustn't decide which group the report is worded for.
+  claim names.key(@labels[0]) < names.key(@labels[1])
 
 pub type Column = job | location | group | pay
 
@@ -95,9 +97,16 @@ type Header { headings: List<Text>, positions: List<Int> }
   claim @positions.size == Column.all.size
   claim every column: Column { is_column(@headings, @positions[Int(column)], column) }
 
+fn refuse_stray_quotes(reader: csv.Reader, column_count: Size) {
+  if stray_quotes.may_have_joined(reader.row, column_count) {
+    fail Problem.joined_rows(reader.line)
+  }
+}
+
 fn read_header(reader: csv.Reader) -> Header {
   claim if succeeds { result.headings == reader.row }
 
+  refuse_stray_quotes(reader, reader.row.size)
   Header {
     headings: reader.row,
     positions: Column.all.map(column => find_column(reader.row, column)),
@@ -121,8 +130,9 @@ fn read_row(reader: csv.Reader, header: Header) -> Row {
       and pay.read(unicode.trim(reader.row[header.positions[Int(Column.pay)]])) == result.pay
   }
 
+  refuse_stray_quotes(reader, header.headings.size)
   if reader.row.size != header.headings.size {
-    fail csv.ParseError { line: reader.line, kind: :wrong_cell_count }
+    fail Problem.bad_csv(csv.ParseError { line: reader.line, kind: :wrong_cell_count })
   }
 
   job = cell(reader, header, :job)
@@ -130,6 +140,88 @@ fn read_row(reader: csv.Reader, header: Header) -> Row {
   label = cell(reader, header, :group)
   paid = pay.read(cell(reader, header, :pay)) else fail Problem.bad_pay(reader.line)
   Row { line: reader.line, job, location, label, pay: paid }
+}
+
+// A group's label, as it's spelled on the line where it first appears.
+type Label { spelling: Text, key: Text, line: Int }
+  claim @key == names.key(@spelling)
+
+// The people read so far. Until it's finished, the first group is the one whose label came first.
+type Draft {
+  jobs: Spellings = Spellings(),
+  locations: Spellings = Spellings(),
+  labels: List<Label> = [],
+  people: List<Person> = [],
+}
+  claim @labels.size <= 2, @labels.size < 2 or @labels[0].key != @labels[1].key
+  claim every person in @people {
+    Int(person.group) < @labels.size
+      and @jobs.keeps(person.job)
+      and @locations.keeps(person.location)
+  }
+
+spec fn Draft.matches(self, rows: [Row?]) -> Bool {
+  @people.size == rows.size and every at, person in @people {
+    is_from(rows[at], person, @labels[Int(person.group)].spelling)
+  }
+}
+
+// Returns the group that has the row's label, and notes the label if it's new.
+fn Draft.assign_group(edit self, row: Row) -> Group {
+  key = names.key(row.label)
+  if @labels.find_where(label => label.key == key) is some(at) { return Group.all[at] }
+  if @labels is [first, second] { fail Problem.third_label(row.line, first.line, second.line) }
+  @labels.push(Label { spelling: row.label, key, line: row.line })
+  Group.all[@labels.size - 1]
+}
+
+fn Draft.add(edit self, row: Row) {
+  claim if succeeds {
+    every rows: List<Row?> {
+      if (old self).matches(rows) { @matches(rows + [some(row)]) }
+    }
+  }
+
+  group = @assign_group(row)
+  job = @jobs.unify(row.job)
+  location = @locations.unify(row.location)
+  @people.push(Person {
+    line: row.line,
+    job,
+    location,
+    group,
+    pay: row.pay.amount,
+    currency: row.pay.currency,
+  })
+}
+
+fn Draft.finish(take self) -> Roster {
+  claim if succeeds { result.has_one_spelling_each() }
+  claim if succeeds {
+    every rows: List<Row?> {
+      if (old self).matches(rows) { result.matches(rows) }
+    }
+  }
+
+  if @people.is_empty() { fail Problem.no_rows }
+  var people = take @people
+  [earlier, later] = @labels else fail Problem.one_label
+  if earlier.key < later.key {
+    return Roster { labels: [earlier.spelling, later.spelling], people }
+  }
+
+  for edit person in people { person.group = person.group.other() }
+  Roster { labels: [later.spelling, earlier.spelling], people }
+}
+
+// Moves to the next row that isn't blank, or returns false if there's none. A spreadsheet exports
+// an empty row as a line of commas.
+fn next_row(edit reader: csv.Reader) -> Bool {
+  loop {
+    has_row = reader.next() catch error { fail Problem.bad_csv(error) }
+    if not has_row { return false }
+    if not reader.row.all(value => value.is_blank()) { return true }
+  }
 }
 
 spec fn skips_only_blank_rows() -> Bool {
@@ -140,80 +232,6 @@ spec fn skips_only_blank_rows() -> Bool {
       or any read_row(given, _) returned _ {
         given.line == advanced.line and given.row == advanced.row
       }
-  }
-}
-
-fn read_rows(text: Str) -> Roster {
-  claim if succeeds {
-    result.matches(rows_read()) and result.has_one_spelling_each()
-  }
-
-  claim if succeeds { currencies.has_no_clash(result.people) }
-
-  claim if succeeds {
-    last csv.Reader.next returned false and skips_only_blank_rows()
-  }
-
-  claim read_header.calls.size <= 1
-
-  var reader = csv.reader(text, ','), found_header: Header? = none
-  var jobs = Spellings(), locations = Spellings(), label_spellings = Spellings()
-  var labels = List<Text>(), people = List<Person>()
-  while reader.next() {
-    invariant skips_only_blank_rows(), read_header.calls.size == Int(found_header is not none)
-    invariant labels.size <= 2,
-      labels.size < 2 or labels[0] != labels[1],
-      people.size == rows_read().size
-    invariant every at, person in people {
-      Int(person.group) < labels.size
-        and is_from(rows_read()[at], person, labels[Int(person.group)])
-    }
-
-    invariant every label in labels { label_spellings.keeps(label) }
-    invariant every person in people { jobs.keeps(person.job) and locations.keeps(person.location) }
-
-    // A spreadsheet exports an empty row as a line of commas.
-    if reader.row.all(value => value.is_blank()) { continue }
-
-    column_count = found_header?.headings.size else reader.row.size
-    if stray_quotes.may_have_joined(reader.row, column_count) {
-      fail Problem.joined_rows(reader.line)
-    }
-
-    header = found_header else {
-      found_header = read_header(reader)
-      continue
-    }
-
-    row = read_row(reader, header)
-    job = jobs.unify(row.job)
-    location = locations.unify(row.location)
-    label = label_spellings.unify(row.label)
-    labels.push_unique(label)
-    if labels.size > 2 {
-      second = people.first_where(person => person.group == :second)
-        else panic("someone has the second label")
-      fail Problem.third_label(row.line, people[0].line, second.line)
-    }
-
-    people.push(Person {
-      line: row.line,
-      job,
-      location,
-      group: if label == labels[0] { :first } else { :second },
-      pay: row.pay.amount,
-      currency: row.pay.currency,
-    })
-  }
-
-  if currencies.find_clash(people) is some((earlier, later)) {
-    fail Problem.two_currencies(people[later].line, people[earlier].line)
-  }
-
-  match labels {
-    [] => fail Problem.no_rows
-    [_] => fail Problem.one_label
-    [first, second, ..] => Roster { labels: [first, second], people }
   }
 }
 
@@ -230,13 +248,23 @@ pub fn read(contents: [u8]) -> Roster fails Problem {
     last csv.Reader.next returned false and skips_only_blank_rows()
   }
 
-  text = contents.utf8() else fail Problem.not_utf8
-  var roster = read_rows(text) catch csv.ParseError(error) { fail Problem.bad_csv(error) }
+  claim read_header.calls.size <= 1
 
-  // The order of the rows mustn't decide which group the report is worded for.
-  if names.key(roster.labels[1]) < names.key(roster.labels[0]) {
-    roster.labels.reverse()
-    for edit person in roster.people { person.group = person.group.other() }
+  text = contents.utf8() else fail Problem.not_utf8
+  var reader = csv.reader(text, ',')
+  if not next_row(edit reader) { fail Problem.no_rows }
+  header = read_header(reader)
+
+  var draft = Draft {}
+  while next_row(edit reader) {
+    invariant skips_only_blank_rows(), draft.matches(rows_read())
+
+    draft.add(read_row(reader, header))
+  }
+
+  roster = draft.finish()
+  if currencies.find_clash(roster.people) is some((earlier, later)) {
+    fail Problem.two_currencies(roster.people[later].line, roster.people[earlier].line)
   }
 
   roster
