@@ -3,13 +3,13 @@ import cli
 import io
 import system
 import ./method { MaxSet, Method }
-import ./people { Person }
 import ./report
 import ./review
 import ./roster
 import ./scales
 import ./sets { PaySet }
 import ./threshold { Threshold }
+import ./workload
 
 // Runs an exact rank test on pay within each job and location. FILE, or standard input, is CSV with
 // the columns job, location, group and pay, and two labels in the group column.
@@ -36,40 +36,29 @@ fn stop(failure: Failure, message: Str) -> u8 {
   io.report(failure.exit_code, "paygap: {system.unquoted_line(message)}")
 }
 
-fn warn(people: [Person], method: Method) {
-  var notable = sets.gather(people)
-  notable.retain(set => scales.find_mismatch(set) is not none or is_slow(set, method))
-  listed = sets.in_order(notable)
-  for set in listed {
+fn warn_of_wrong_scales(all_sets: [PaySet]) {
+  for set in all_sets {
     (highest, lowest) = scales.find_mismatch(set) else continue
     Log.line(
       "paygap: line {set.people[highest].line} has more than twenty times the pay of line {set.people[lowest].line}, in the same job and location"
     )
   }
+}
 
-  for set in listed {
-    if not is_slow(set, method) { continue }
+fn warn_of_slow_sets(all_sets: [PaySet], method: Method) {
+  for set in all_sets {
+    if not workload.is_slow(set, method) { continue }
     Log.line(
       "paygap: {set.job} in {set.location} has {set.people.size} people, so an exact count may take much time and memory (--max-set can set it aside)"
     )
   }
 }
 
-// Tallying a set with more pairs of people from different groups than this can take seconds, and
-// the time grows as the square of that number.
-const max_quick_pairs = 10_000
-
-fn is_slow(set: PaySet, method: Method) -> Bool {
-  not method.is_too_large(set.people.size)
-    and set.headcount(:first) * set.headcount(:second) > max_quick_pairs
-    and set.obstacle() is none
-}
-
 fn main() -> u8 {
   // The review is of everyone who was read, with the options that were given, and the report is of
   // that review, under the labels that were read.
-  claim before review.run(people, threshold, chosen) {
-    (last roster.read returned staff and people == staff.people)
+  claim before review.run(reviewed, threshold, chosen) {
+    (last roster.read returned staff and reviewed == sets.split(staff.people))
       and (last cli.read<Options> returned options
         and threshold == options.threshold
         and chosen.is_weighted == options.weighted
@@ -82,7 +71,9 @@ fn main() -> u8 {
   }
 
   // The count can take minutes, so the warnings come first.
-  claim before review.run(people, _, _) { warn(people, _) returned _ }
+  claim before review.run(reviewed, _, chosen) {
+    warn_of_wrong_scales(reviewed) returned _ and warn_of_slow_sets(reviewed, chosen) returned _
+  }
 
   // All of the input is read, and the report is printed whole, with nothing else.
   claim before roster.read(given) {
@@ -101,8 +92,11 @@ fn main() -> u8 {
   staff = roster.read(contents) catch problem { return stop(:bad_data, problem.message()) }
 
   method = Method { is_weighted: options.weighted, max_set: options.max_set }
-  warn(staff.people, method)
-  outcome = review.run(staff.people, options.threshold, method)
+  all_sets = sets.split(staff.people)
+  warn_of_wrong_scales(all_sets)
+  warn_of_slow_sets(all_sets, method)
+
+  outcome = review.run(all_sets, options.threshold, method)
   text =
     report.write(staff, outcome, report.Detail { top: options.top, all_digits: options.all_digits })
   io.with_stdout(add => add(text)) catch e {

@@ -9,7 +9,7 @@ fn report_on(
 ) -> Text {
   read = roster.read("job,location,group,pay\n{rows}")
   limit = Threshold.read("0.05") else panic("that's a threshold")
-  write(read, review.run(read.people, limit, method), Detail { top, all_digits })
+  write(read, review.run(sets.split(read.people), limit, method), Detail { top, all_digits })
 }
 
 // Returns that many sets of two people, where F is paid less.

@@ -4,7 +4,6 @@ import ./fraction { Fraction }
 import ./labelings
 import ./method { Method }
 import ./outcomes
-import ./people { Person }
 import ./ranks
 import ./sets { Obstacle, PaySet }
 import ./threshold { Threshold }
@@ -70,19 +69,17 @@ pub proof fn only_size_decides(a: PaySet, b: PaySet, method: Method) {
   claim a.weighted_gap(method) * b.actual_gap() == b.weighted_gap(method) * a.actual_gap()
 }
 
-pub fn run(people: [Person], take threshold: Threshold, method: Method) -> Review {
+pub fn run(all_sets: [PaySet], take threshold: Threshold, method: Method) -> Review {
   claim result.threshold == threshold, result.method == method
 
   // Every set is compared, set aside or listed with its obstacle, and only one of those.
-  claim result.compared.map(each => each.set)
-    == sets.split(people).filter(set => is_compared(set, method))
-  claim result.set_aside.map(each => each.set)
-    == sets.split(people).filter(set => is_set_aside(set, method))
+  claim result.compared.map(each => each.set) == all_sets.filter(set => is_compared(set, method))
+  claim result.set_aside.map(each => each.set) == all_sets.filter(set => is_set_aside(set, method))
   claim result.uncompared.map(each => each.set)
-    == sets.split(people).filter(set => not set.offers_comparison())
+    == all_sets.filter(set => not set.offers_comparison())
 
   // The probability is the same exact share if the sets that offer no comparison are counted too.
-  spec kept = sets.split(people).filter(set => not is_set_aside(set, method))
+  spec kept = all_sets.filter(set => not is_set_aside(set, method))
   spec possible = sets.possible_gaps(kept, method)
   claim result.gap == kept.sum(set => set.weighted_gap(method))
   claim result.probability.numerator.value() * possible.size
@@ -92,7 +89,6 @@ pub fn run(people: [Person], take threshold: Threshold, method: Method) -> Revie
   claim 0 < result.probability.numerator.value() <= result.probability.denominator.value()
   claim if result.gap == 0 { not result.is_flagged }
 
-  all_sets = sets.split(people)
   var compared = List<Compared>(), set_aside = List<SetAside>(), uncompared = List<Uncompared>()
   for done, set in all_sets {
     invariant compared.map(each => each.set)

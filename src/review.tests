@@ -1,4 +1,5 @@
 import ./method { MaxSet }
+import ./people { Person }
 import ./samples { person, team }
 
 // There are few of each, so that sets of several people and ties are common.
@@ -11,7 +12,11 @@ type SmallLimit = Int where 2 <= it <= 5
 data Options { is_weighted: Bool, max_set: SmallLimit? }
 
 fn run_at(people: [Person], threshold: Str, method: Method = Method {}) -> Review {
-  run(people, Threshold.read(threshold) else panic("a test's threshold is valid"), method)
+  run(
+    sets.split(people),
+    Threshold.read(threshold) else panic("a test's threshold is valid"),
+    method,
+  )
 }
 
 fn run_rows(rows: [Row], options: Options) -> Review {

@@ -36,20 +36,11 @@ pub fn split(people: [Person]) -> List<PaySet> {
       <= (names.key(result[at].job), names.key(result[at].location))
   }
 
-  in_order(gather(people))
-}
-
-// Returns the sets without sorting them, which is the slow part if there are many.
-pub fn gather(people: [Person]) -> List<PaySet> {
   var sets = List<PaySet>()
   for (job, location), colleagues in people.group_by(person => (person.job, person.location)) {
     sets.push(PaySet { job, location, people: colleagues })
   }
 
-  sets
-}
-
-pub fn in_order(take sets: List<PaySet>) -> List<PaySet> {
   sets.sorted_by(set => (names.key(set.job), names.key(set.location)))
 }
 

@@ -21,6 +21,17 @@ test "a large set gets no warning once it's set aside" with scenarios {
   })
 }
 
+test "every warning about pay comes before any about time" with scenarios {
+  with_tool(() => {
+    rows = [
+      csv_rows("Agent,Rio", "1 ".repeat(101), "1 ".repeat(100) + "2"),
+      csv_rows("Cook,Rio", "0", "1"),
+    ]
+    expect run_on(rows, "--threshold 0.05").stderr
+      .starts_with("{pay_warning(205, 204)}paygap: Agent in Rio has 202 people")
+  })
+}
+
 test "pay on the wrong scale gets a warning, and is still ranked as it's written" with scenarios {
   expect_report(
     [csv_rows("Packer,Berlin", "€950 €951 €952 €953", "€1.200 €1.201 €1.202 €1.203")],
