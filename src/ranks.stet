@@ -11,16 +11,10 @@ spec fn outcome(pay: Fraction, other: Fraction) -> Int {
   if other.is_below(pay) { 1 } else if pay.is_below(other) { -1 } else { 0 }
 }
 
-pub spec fn score_of(pay: Fraction, people: [Person]) -> Int {
-  people.sum(other => outcome(pay, other.pay))
-}
-
 // A score is how many half ranks someone is above the middle rank of their set. That's the number
 // of people who are paid less, minus the number who are paid more.
-pub fn score(pay: Fraction, people: [Person]) -> Int {
-  claim result == score_of(pay, people)
-
-  people.sum(other => pay.compare(other.pay))
+pub spec fn score_of(pay: Fraction, people: [Person]) -> Int {
+  people.sum(other => outcome(pay, other.pay))
 }
 
 pub proof fn score_is_the_mean_rank(pay: Fraction, people: [Person]) {
@@ -51,6 +45,14 @@ pub spec fn net_pairs(these: [Person], those: [Person]) -> Int {
   these.sum(person => score_of(person.pay, those))
 }
 
+// Returns each person's score, in the order that they're given.
+pub fn scores(people: [Person]) -> List<Int> {
+  claim result == people.map(person => score_of(person.pay, people))
+
+  by_pay = sorted_by_pay(people)
+  people.map(person => score(person.pay, by_pay))
+}
+
 // The gap is the sum of the first group's scores, so it's negative if that group ranks lower.
 pub fn gap(people: [Person]) -> Int {
   claim result == members(people, :first).sum(person => score_of(person.pay, people))
@@ -60,13 +62,12 @@ pub fn gap(people: [Person]) -> Int {
     gap_counts_pairs(people)
   }
 
-  // Comparing every pair would be too slow for a set that's set aside, which can be of any size.
   by_pay = sorted_by_pay(people)
   var total = 0
   for done, person in people {
     invariant total == net_pairs(members(people[..done], :first), people)
 
-    if person.group == :first { total += score_by_search(person.pay, by_pay) }
+    if person.group == :first { total += score(person.pay, by_pay) }
   }
 
   total
@@ -111,7 +112,9 @@ fn merge_by_pay(left: [Person], right: [Person]) -> List<Person> {
   merged
 }
 
-fn score_by_search(pay: Fraction, by_pay: [Person]) -> Int {
+// This searches, since comparing every pair, as `score_of` does, would be too slow for a set that's
+// set aside, which can be of any size.
+fn score(pay: Fraction, by_pay: [Person]) -> Int {
   proved require is_sorted_by_pay(by_pay)
   claim result == score_of(pay, by_pay)
 

@@ -144,7 +144,7 @@ fn shape_of(set: PaySet, method: Method) -> Shape {
   claim result.gaps() == set.possible_weighted_gaps(method)
 
   weight = method.weight(set.people.size)
-  scores = set.people.map(person => ranks.score(person.pay, set.people) * weight)
+  scores = ranks.scores(set.people).map(score => score * weight)
   proof {
     prove scores == outcomes.scaled(set.scores(), weight)
     labelings.gaps_scale_with_scores(set.scores(), set.headcount(:first), weight)
