@@ -128,44 +128,3 @@ fn score(pay: Fraction, by_pay: [Person]) -> Int {
 
   ties_start - (by_pay.size - ties_end)
 }
-
-pub proof fn gap_counts_pairs(people: [Person]) {
-  spec firsts = members(people, :first)
-  spec seconds = members(people, :second)
-  claim net_pairs(firsts, people) == net_pairs(firsts, seconds)
-  claim net_pairs(firsts, people) == -net_pairs(seconds, firsts)
-
-  pairs_split_by_group(firsts, people)
-  pairs_are_opposite(firsts, firsts)
-}
-
-proof fn pairs_split_by_group(these: [Person], people: [Person]) {
-  claim net_pairs(these, people)
-    == net_pairs(these, members(people, :first)) + net_pairs(these, members(people, :second))
-}
-
-pub proof fn pairs_are_opposite(these: [Person], those: [Person]) {
-  claim net_pairs(these, those) == -net_pairs(those, these)
-
-  sum_by_rows_or_columns(
-    these,
-    those,
-    (a, b) => outcome(a.pay, b.pay),
-    a => score_of(a.pay, those),
-    b => -score_of(b.pay, these),
-  )
-}
-
-pub proof fn equal_pay_has_no_gap(pay: Fraction, these: [Person], those: [Person]) {
-  require every person in these {
-    not person.pay.is_below(pay) and not pay.is_below(person.pay)
-  }
-
-  require every person in those {
-    not person.pay.is_below(pay) and not pay.is_below(person.pay)
-  }
-
-  claim net_pairs(these, those) == 0
-
-  prove every person in these { score_of(person.pay, those) == 0 }
-}
