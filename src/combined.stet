@@ -15,9 +15,9 @@ import ./polynomials { Polynomial, Power }
 import ./tally { Tally }
 
 // All that counting needs to know of a set: everyone's score, and how many have the first label.
-pub data Shape { scores: List<Int>, labels: Size } where labels <= scores.size
+pub data Shape { scores: List<Int>, first_headcount: Size } where first_headcount <= scores.size
 
-pub spec fn Shape.gaps(self) -> [Int] { labelings.gaps(@scores, @labels) }
+pub spec fn Shape.gaps(self) -> [Int] { labelings.gaps(@scores, @first_headcount) }
 
 // The tally of one shape, and how many sets have that shape.
 type Factor { shape: ProofOnly<Shape>, tally: Tally, copies: Size }
@@ -60,11 +60,11 @@ fn tally_shapes(shapes: [Shape]) -> List<Factor> {
     invariant every entry in copies.entry_list() { 0 <= entry.value <= done }
     invariant is_permutation(gaps_of_entries(copies.entry_list()), overall_gaps(shapes[..done]))
 
-    sorted = Shape { scores: shape.scores.sorted(), labels: shape.labels }
+    sorted = Shape { scores: shape.scores.sorted(), first_headcount: shape.first_headcount }
     spec before = copies
     copies.increment(sorted)
     proof {
-      labelings.order_of_people_is_ignored(sorted.scores, shape.scores, shape.labels)
+      labelings.order_of_people_is_ignored(sorted.scores, shape.scores, shape.first_headcount)
       one_more_copy(before, sorted, copies)
       outcomes.sums_ignore_order(
         gaps_of_entries(before.entry_list()),
@@ -92,7 +92,7 @@ fn Factor.new(shape: Shape, copies: Size) -> Factor {
 
   Factor {
     shape: proof_only(shape),
-    tally: tally.reassignments(shape.scores, shape.labels),
+    tally: tally.reassignments(shape.scores, shape.first_headcount),
     copies,
   }
 }

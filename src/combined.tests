@@ -9,7 +9,7 @@ fn plain_probability(shapes: [Shape], observed_gap: Int) -> Fraction {
   var counts = Map.of_pairs([(0, Nat.from_u64(1))])
   for shape in shapes {
     var next = Map<Int, Nat>()
-    for added, ways in tally.reassignments(shape.scores, shape.labels) {
+    for added, ways in tally.reassignments(shape.scores, shape.first_headcount) {
       for gap, count in counts {
         edit sum = next.get_or_insert(gap + added, Nat.zero())
         sum = sum.add(count.mul(ways))
@@ -31,18 +31,19 @@ fn plain_probability(shapes: [Shape], observed_gap: Int) -> Fraction {
 fn counts_text(found: Fraction) -> Text { "{found.numerator} of {found.denominator}" }
 
 test "pairs of colleagues make a sign test" {
-  pairs = List.filled(10, Shape { scores: [-1, 1], labels: 1 })
+  pairs = List.filled(10, Shape { scores: [-1, 1], first_headcount: 1 })
   expect counts_text(probability(pairs, each(-10, 10))) == "2 of 1024"
   expect counts_text(probability(pairs, 6)) == "112 of 1024"
   expect counts_text(probability(pairs, 0)) == "1024 of 1024"
 }
 
 test "ties can make the two directions unequal" {
-  expect counts_text(probability([Shape { scores: [-1, -1, 2], labels: 1 }], 2)) == "1 of 3"
+  expect counts_text(probability([Shape { scores: [-1, -1, 2], first_headcount: 1 }], 2))
+    == "1 of 3"
 }
 
 test "a probability too small for a float is still exact" {
-  pairs = List.filled(1200, Shape { scores: [-1, 1], labels: 1 })
+  pairs = List.filled(1200, Shape { scores: [-1, 1], first_headcount: 1 })
 
   // In each direction, all the pairs agree or just one doesn't.
   expect probability(pairs, 1198)
@@ -52,7 +53,7 @@ test "a probability too small for a float is still exact" {
 test "matches the plain count" (drawn: SmallSets, observed_gap: Score) {
   shapes = drawn.map(set => Shape {
     scores: set.map(person => Int(person.0)),
-    labels: set.count(person => person.1),
+    first_headcount: set.count(person => person.1),
   })
 
   expect probability(shapes, observed_gap) == plain_probability(shapes, observed_gap)
@@ -65,7 +66,7 @@ test "matches the plain count when that takes several primes" {
     size = 2 + rng.below(4)
     var scores = List<Int>()
     for _ in 0..size { scores.push(rng.below(5) - 2) }
-    shapes.push(Shape { scores, labels: 1 + rng.below(size - 1) })
+    shapes.push(Shape { scores, first_headcount: 1 + rng.below(size - 1) })
   }
 
   expected = plain_probability(shapes, 17)

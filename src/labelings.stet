@@ -20,11 +20,11 @@ spec fn gap_under(scores: [Int], labeling: [Group]) -> Int {
     .sum(at => if labeling[at] == :first { scores[at] } else { 0 })
 }
 
-// The gap under each labeling that gives the first label to `labels` of the people.
-pub spec fn gaps(scores: [Int], labels: Int) -> [Int] {
+// The gap under each labeling that gives the first label to `first_headcount` of the people.
+pub spec fn gaps(scores: [Int], first_headcount: Int) -> [Int] {
   opaque
 
   all(scores.size)
-    .filter(labeling => labeling.count(group => group == :first) == labels)
+    .filter(labeling => labeling.count(group => group == :first) == first_headcount)
     .map(labeling => gap_under(scores, labeling))
 }

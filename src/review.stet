@@ -150,5 +150,5 @@ fn shape_of(set: PaySet, method: Method) -> Shape {
     labelings.gaps_scale_with_scores(set.scores(), set.headcount(:first), weight)
   }
 
-  Shape { scores, labels: set.headcount(:first) }
+  Shape { scores, first_headcount: set.headcount(:first) }
 }

@@ -20,44 +20,45 @@ pub spec fn counts(tally: Tally, gaps: [Int]) -> Bool {
 // No gap can be further from zero than this. While it fits an Int, a tally has a key for every gap.
 spec fn reach(scores: [Int]) -> Int { scores.sum(score => max(score, -score)) }
 
-// This is the number of ways to give the first label to `labels` of the people, so that their
-// scores add up to `gap`. The last person either has that label or doesn't.
-spec fn ways(scores: [Int], labels: Int, gap: Int) -> Int {
-  claim if labels < 0 or labels > scores.size { result == 0 }
+// This is the number of ways to give the first label to `first_headcount` of the people, so that
+// their scores add up to `gap`. The last person either has that label or doesn't.
+spec fn ways(scores: [Int], first_headcount: Int, gap: Int) -> Int {
+  claim if first_headcount < 0 or first_headcount > scores.size { result == 0 }
   claim if max(gap, -gap) > reach(scores) { result == 0 }
 
-  last = scores.last() else return if labels == 0 and gap == 0 { 1 } else { 0 }
+  last = scores.last() else return if first_headcount == 0 and gap == 0 { 1 } else { 0 }
   others = scores[..scores.size - 1]
-  ways(others, labels, gap) + ways(others, labels - 1, gap - last)
+  ways(others, first_headcount, gap) + ways(others, first_headcount - 1, gap - last)
 }
 
-spec fn is_tally_of(tally: Tally, scores: [Int], labels: Int) -> Bool {
-  every gap: Int { count_at(tally, gap) == ways(scores, labels, gap) }
+spec fn is_tally_of(tally: Tally, scores: [Int], first_headcount: Int) -> Bool {
+  every gap: Int { count_at(tally, gap) == ways(scores, first_headcount, gap) }
 }
 
-// Tallies every way to give the first label to `labels` of the people who have these scores.
-pub fn reassignments(scores: [Int], labels: Size) -> Tally {
+// Tallies every way to give the first label to `first_headcount` of the people who have these
+// scores.
+pub fn reassignments(scores: [Int], first_headcount: Size) -> Tally {
   require scores.sum(score => max(score, -score)) <= Int.max_value()
 
-  claim is_tally_of(result, scores, labels)
-  claim counts(result, labelings.gaps(scores, labels))
+  claim is_tally_of(result, scores, first_headcount)
+  claim counts(result, labelings.gaps(scores, first_headcount))
 
-  // tallies[k] covers the ways to give out k labels among the people so far.
-  var tallies = List.filled(labels + 1, Tally())
+  // tallies[k] covers the ways to give the first label to k of the people so far.
+  var tallies = List.filled(first_headcount + 1, Tally())
   tallies[0][0] = Nat.from_u64(1)
   for done in 0..scores.size {
-    invariant every k in max(labels - (scores.size - done), 0)..=labels {
+    invariant every k in max(first_headcount - (scores.size - done), 0)..=first_headcount {
       is_tally_of(tallies[k], scores[..done], k)
     }
 
-    // With fewer labels than this given out, too few people are left to take the rest.
-    fewest = max(labels - (scores.size - done - 1), 0)
+    // If fewer than this have the first label so far, too few people are left to make up the rest.
+    fewest = max(first_headcount - (scores.size - done - 1), 0)
     add_last_person(edit tallies, scores[..done + 1], fewest)
     if fewest > 0 { tallies[fewest - 1] = Tally() }
   }
 
-  proof counts_every_labeling(tallies[labels], scores, labels)
-  tallies[labels]
+  proof counts_every_labeling(tallies[first_headcount], scores, first_headcount)
+  tallies[first_headcount]
 }
 
 // Extends the tallies from `fewest` on to cover the last of these people too.
@@ -69,17 +70,23 @@ fn add_last_person(edit tallies: [Tally], scores: [Int], fewest: Size) {
 
   claim every k in fewest..tallies.size { is_tally_of(tallies[k], scores, k) }
 
-  for labels in reverse max(fewest, 1)..tallies.size {
+  for first_headcount in reverse max(fewest, 1)..tallies.size {
     // Going downward means that the tally that's read doesn't include the last person yet.
-    invariant every k in 0..min(labels, tallies.size) { identical(tallies[k], old tallies[k]) }
+    invariant every k in 0..min(first_headcount, tallies.size) {
+      identical(tallies[k], old tallies[k])
+    }
 
-    add_shifted(edit tallies[labels], tallies[labels - 1], scores[scores.size - 1])
+    add_shifted(
+      edit tallies[first_headcount],
+      tallies[first_headcount - 1],
+      scores[scores.size - 1],
+    )
     proof last_has_label_or_not(
       scores,
-      labels,
-      old tallies[labels],
-      old tallies[labels - 1],
-      tallies[labels],
+      first_headcount,
+      old tallies[first_headcount],
+      old tallies[first_headcount - 1],
+      tallies[first_headcount],
     )
   }
 }

@@ -13,16 +13,16 @@ test "people with equal pay are still different people" {
 
 test "matches trying every reassignment" (drawn: Scores) {
   scores = drawn.map(score => Int(score))
-  labels = each(0..=scores.size)
+  first_headcount = each(0..=scores.size)
   var expected = Map<Int, Int>()
   for chosen in 0..1 << scores.size {
-    if chosen.count_ones() != labels { continue }
+    if chosen.count_ones() != first_headcount { continue }
     var gap = 0
     for at, score in scores { gap += ((chosen >> at) & 1) * score }
     expected.increment(gap)
   }
 
-  expect reassignments(scores, labels).map((gap, count) => "{gap}:{count}").sorted()
+  expect reassignments(scores, first_headcount).map((gap, count) => "{gap}:{count}").sorted()
     == expected.map((gap, count) => "{gap}:{count}").sorted()
 }
 
