@@ -3,6 +3,14 @@
 // A set's tally is written as a polynomial, whose exponents are gaps and whose coefficients are
 // counts. Each set's labels move independently and the gaps add up, so the tally for all the sets
 // is the product of their polynomials.
+//
+// Most gaps can't arise, and two kinds of spacing save the work of multiplying their zeros.
+// - The step is in half ranks, and all the sets share it, so that their exponents can be added.
+//   Exponent k stands for the gap that's k steps above the set's lowest.
+// - A stride is in exponents, and each polynomial has its own. It's the spacing that's left in one
+//   set's gaps once they're divided by the step.
+// With weights, say, a pair's gaps are 80 apart and a trio's are 60 apart. Together they have a
+// step of 20, and strides of 4 and 3.
 part proofs/combined
 
 import big { Nat }
@@ -123,7 +131,7 @@ fn Factor.lowest_gap(self) -> Int {
 }
 
 // Returns the largest step that leads from each factor's lowest gap to all its others. That's 2 if
-// there are no ties, which halves the size of the polynomials.
+// there are no ties or weights, which halves the size of the polynomials.
 fn common_step(factors: [Factor]) -> Int {
   claim result > 0, every factor in factors { factor.moves_by(result) }
 
@@ -173,6 +181,9 @@ fn Factor.power(self, field: Field, step: Int) -> Power {
   claim result.base.counts_terms(field), result.base.keeps_stride(), @is_written_as(result, step)
 
   lowest = @lowest_gap()
+
+  // The stride is the greatest common divisor of the exponents so far. It starts at 0, since every
+  // number divides that, and only stays 0 if the tally has a single gap.
   var base = List<Residue>(), stride = 0
   proof modular.zero_is_zero(field)
   for gap, count in @tally {

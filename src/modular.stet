@@ -74,6 +74,9 @@ fn Field.new(prime: u64) -> Field {
 
   (_, once) = u64(1).div_wide(0, prime)
   (_, twice) = once.div_wide(0, prime)
+
+  // The prime is 1 + m, where m is a multiple of 2^32. So prime * (2 - prime) is (1 + m) * (1 - m),
+  // or 1 - m^2. That's 1 modulo 2^64, since m^2 is a multiple of 2^64.
   Field { prime, inverse: 2 -% prime, radix: twice }
 }
 

@@ -8,9 +8,12 @@ import ./outcomes { Outcomes, all_sums, repeated, scaled, sums }
 
 // The coefficients go from the constant term up, and there's at least one. To a proof, it's the sum
 // of x^n for each n in `terms`, so the terms of a product are the `sums` of its factors' terms.
+//
+// The stride is only for speed. It says that each term's degree is a multiple of it, so the
+// coefficients in between are zero. That's always true of 1. A stride of 0 is for a constant, whose
+// only degree is 0. Neither has any zeros to skip.
 pub data Polynomial { coefficients: List<Residue>, terms: ProofOnly<Outcomes>, stride: Int = 1 }
 
-// Each term's degree is a multiple of the stride, so the coefficients in between are zero.
 pub spec fn Polynomial.keeps_stride(self) -> Bool {
   opaque
 
@@ -58,6 +61,9 @@ pub fn expand(field: Field, powers: [Power]) -> Polynomial {
       is_permutation(product.terms.list, raised_down_to(powers, bit))
 
     bases = powers.filter(power => (power.exponent >> bit) & 1 == 1).map(power => power.base)
+
+    // `multiply_all` halves its list, and can only skip zeros in a part that has one stride
+    // throughout. So equal strides have to be next to each other.
     by_stride = bases.sorted_by(base => base.stride)
     multiplier = transform.multiply_all(by_stride)
     proof {
@@ -172,7 +178,8 @@ fn Polynomial.spread(self, stride: Int) -> Polynomial {
   }
 }
 
-// Returns a * b, or a * a * b if `squares_first` is true.
+// Returns a * b, or a * a * b if `squares_first` is true. `expand` needs that for each bit of the
+// exponents. Squaring a's values on the way takes three transforms, where two calls would take six.
 fn Transform.multiply(
   self,
   a: Polynomial,
