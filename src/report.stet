@@ -20,6 +20,26 @@ const caution = """
 pub type Top = Int where it >= 1
 pub data Detail { top: Top, all_digits: Bool }
 
+// A column of numbers in a table of contributors.
+type Figure = rank_sum | expected | gap | weight | weighted_gap
+
+// All that differs between a report with weights and one without.
+data Wording { weights_rule: Text?, rank_sum_name: Text, gap_name: Text, figures: List<Figure> }
+
+fn wording_for(method: Method) -> Wording {
+  figures: List<Figure> = [:rank_sum, :expected, :gap]
+  if not method.is_weighted {
+    return Wording { weights_rule: none, rank_sum_name: "rank sum", gap_name: "gap", figures }
+  }
+
+  Wording {
+    weights_rule: "{weight_scale} / (people in the set + 1), rounded, and at least 1",
+    rank_sum_name: "weighted rank sum",
+    gap_name: "weighted gap",
+    figures: figures + [:weight, :weighted_gap],
+  }
+}
+
 pub fn write(roster: Roster, review: Review, detail: Detail) -> Text {
   // The overall gap is the one that's put in words, and each table is headed by the right group.
   claim before gap_sentence(named, gap, _) { named.labels == roster.labels and gap == review.gap }
@@ -35,14 +55,15 @@ pub fn write(roster: Roster, review: Review, detail: Detail) -> Text {
   // If any sets were set aside, there's a table of them all.
   claim review.set_aside.is_empty() or set_aside_table(set_aside: review.set_aside) returned _
 
-  var sections: List<Text> = [summary(roster, review, detail)]
+  wording = wording_for(review.method)
+  var sections: List<Text> = [summary(roster, review, detail, wording)]
 
   // Gaps in opposite directions cancel in the total, so both are shown, the larger side first.
   leading = lower_group(review.gap) else Group.first
   for group in [leading, leading.other()] {
     ranked = contributors(review.compared, group)
     if not ranked.is_empty() {
-      sections.push(contributor_table(roster, ranked, group, detail.top, review.method))
+      sections.push(contributor_table(roster, ranked, group, detail.top, wording))
     }
   }
 
@@ -74,7 +95,7 @@ fn contributors(compared: [Compared], group: Group) -> List<Compared> {
     .sorted_by(each => -each.weighted_gap().abs())
 }
 
-fn summary(roster: Roster, review: Review, detail: Detail) -> Text {
+fn summary(roster: Roster, review: Review, detail: Detail, wording: Wording) -> Text {
   compared_people = review.compared.sum(each => each.set.people.size)
   uncompared_people = review.uncompared.sum(each => each.set.people.size)
   var rows: List<List<Text>> = [
@@ -87,11 +108,8 @@ fn summary(roster: Roster, review: Review, detail: Detail) -> Text {
   }
 
   if not review.compared.is_empty() {
-    if review.method.is_weighted {
-      rows.push(["Weights", "{weight_scale} / (people in the set + 1), rounded, and at least 1"])
-    }
-
-    rows.push(["Gap", gap_sentence(roster, review.gap, review.method)])
+    if wording.weights_rule is some(rule) { rows.push(["Weights", rule]) }
+    rows.push(["Gap", gap_sentence(roster, review.gap, wording)])
     rows.push(["Reassignments", counts_sentence(review, detail)])
     rows.push(["Probability", numbers.probability(review.probability)])
   }
@@ -105,7 +123,7 @@ fn sets_and_people(set_count: Int, headcount: Int) -> Text {
   "{set_count.with_noun("set", "sets")}, {headcount.with_noun("person", "people")}"
 }
 
-fn gap_sentence(roster: Roster, gap: Int, method: Method) -> Text {
+fn gap_sentence(roster: Roster, gap: Int, wording: Wording) -> Text {
   claim if gap < 0 {
     result.starts_with("{roster.label(:first)} ranks lower overall, ")
   }
@@ -117,8 +135,7 @@ fn gap_sentence(roster: Roster, gap: Int, method: Method) -> Text {
   claim if gap == 0 { result == "neither group ranks lower overall" }
 
   group = lower_group(gap) else return "neither group ranks lower overall"
-  measure = if method.is_weighted { "weighted rank sum" } else { "rank sum" }
-  "{roster.label(group)} ranks lower overall, with a {measure} {numbers.ranks(gap.abs())} below what's expected"
+  "{roster.label(group)} ranks lower overall, with a {wording.rank_sum_name} {numbers.ranks(gap.abs())} below what's expected"
 }
 
 fn counts_sentence(review: Review, detail: Detail) -> Text {
@@ -144,6 +161,9 @@ fn verdict(review: Review) -> Str {
 
 const flagged = "Flagged: the exact probability is at or below the threshold"
 
+// Every table of sets begins with the same four columns.
+const set_alignments: List<unicode.Align> = [:left, :left, :right, :right]
+
 fn set_headings(roster: Roster) -> List<Text> {
   ["Job", "Location", roster.label(:first), roster.label(:second)]
 }
@@ -155,37 +175,47 @@ fn set_cells(set: PaySet) -> List<Text> {
 // Returns a name as a table's cell would show it, with nothing that could act on a terminal.
 fn printable(name: Str) -> Text { unicode.format_table([[name]], []).trim_end() }
 
+fn Figure.heading(self, label: Str) -> Text {
+  match self {
+    :rank_sum => "{label} rank sum"
+    :expected => "Expected"
+    :gap => "Gap"
+    :weight => "Weight"
+    :weighted_gap => "Weighted gap"
+  }
+}
+
+fn Figure.cell(self, compared: Compared, group: Group) -> Text {
+  match self {
+    :rank_sum => numbers.ranks(compared.rank_sum(group))
+    :expected => numbers.ranks(compared.expected_rank_sum(group))
+    :gap => numbers.ranks(compared.gap.abs())
+    :weight => "{compared.weight}"
+    :weighted_gap => numbers.ranks(compared.weighted_gap().abs())
+  }
+}
+
 fn contributor_table(
   roster: Roster,
   ranked: [Compared],
   group: Group,
   top: Top,
-  method: Method,
+  wording: Wording,
 ) -> Text {
   claim result.starts_with("Sets where {printable(roster.label(group))} ranks lower, ")
 
   label = printable(roster.label(group))
-  var rows: List<List<Text>> = [set_headings(roster) + ["{label} rank sum", "Expected", "Gap"]]
-  if method.is_weighted { rows[0].append(["Weight", "Weighted gap"]) }
+  figures = wording.figures
+  var rows: List<List<Text>> = [set_headings(roster) + figures.map(figure => figure.heading(label))]
   for each in ranked[..min(top, ranked.size)] {
-    expected = each.set.headcount(group) * (each.set.people.size + 1)
-    shortfall = each.gap.abs()
-    var cells = set_cells(each.set)
-      + [expected - shortfall, expected, shortfall].map(halves => numbers.ranks(halves))
-    if method.is_weighted {
-      cells.append(["{each.weight}", numbers.ranks(each.weighted_gap().abs())])
-    }
-
-    rows.push(cells)
+    rows.push(set_cells(each.set) + figures.map(figure => figure.cell(each, group)))
   }
 
   var text = "Sets where {label} ranks lower, largest contribution first\n"
-  alignments = List.filled_by(rows[0].size, at => if at < 2 { unicode.Align.left } else { :right })
-  text.add(unicode.format_table(rows, alignments))
+  text.add(unicode.format_table(rows, set_alignments + figures.map(_ => unicode.Align.right)))
   if ranked.size > top {
     rest = numbers.ranks(ranked[top..].sum(each => each.weighted_gap().abs()))
-    measure = if method.is_weighted { "weighted gap" } else { "gap" }
-    text.add("and {ranked.size - top} more, with a total {measure} of {rest}\n")
+    text.add("and {ranked.size - top} more, with a total {wording.gap_name} of {rest}\n")
   }
 
   text
@@ -197,7 +227,7 @@ fn set_aside_table(roster: Roster, set_aside: [SetAside], max_set: MaxSet) -> Te
     rows.push(set_cells(each.set) + [numbers.ranks(each.gap.abs()), lower_label(roster, each)])
   }
 
-  cells = unicode.format_table(rows, [:left, :left, :right, :right, :right])
+  cells = unicode.format_table(rows, set_alignments + [:right, :left])
   "Sets of more than {max_set} people, set aside and not tested\n{cells}"
 }
 
@@ -223,5 +253,6 @@ fn uncompared_table(roster: Roster, review: Review) -> Text {
     rows.push(set_cells(each.set) + [reason])
   }
 
-  "Sets that offer no comparison\n{unicode.format_table(rows, [:left, :left, :right, :right])}"
+  cells = unicode.format_table(rows, set_alignments + [:left])
+  "Sets that offer no comparison\n{cells}"
 }

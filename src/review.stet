@@ -4,6 +4,7 @@ import ./fraction { Fraction }
 import ./labelings
 import ./method { Method }
 import ./outcomes
+import ./people { Group }
 import ./ranks
 import ./sets { Obstacle, PaySet }
 import ./threshold { Threshold }
@@ -17,6 +18,16 @@ pub fn Compared.weighted_gap(self) -> Int {
   claim (result < 0) == @set.ranks_lower(:first), (result > 0) == @set.ranks_lower(:second)
 
   @gap * @weight
+}
+
+// The group's rank sum in half ranks, on average over all the set's reassignments.
+pub fn Compared.expected_rank_sum(self, group: Group) -> Int {
+  @set.headcount(group) * (@set.people.size + 1)
+}
+
+// The group's rank sum in half ranks, under the real labels.
+pub fn Compared.rank_sum(self, group: Group) -> Int {
+  @expected_rank_sum(group) + if group == :first { @gap } else { -@gap }
 }
 
 pub data Uncompared { set: PaySet, obstacle: Obstacle }
