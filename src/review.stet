@@ -80,17 +80,20 @@ pub proof fn only_size_decides(a: PaySet, b: PaySet, method: Method) {
   claim a.weighted_gap(method) * b.actual_gap() == b.weighted_gap(method) * a.actual_gap()
 }
 
-pub fn run(all_sets: [PaySet], take threshold: Threshold, method: Method) -> Review {
+// This takes the sets, so that the caller's aren't kept in memory during the count.
+pub fn run(take all_sets: List<PaySet>, take threshold: Threshold, method: Method) -> Review {
   claim result.threshold == threshold, result.method == method
 
   // Every set is compared, set aside or listed with its obstacle, and only one of those.
-  claim result.compared.map(each => each.set) == all_sets.filter(set => is_compared(set, method))
-  claim result.set_aside.map(each => each.set) == all_sets.filter(set => is_set_aside(set, method))
+  claim result.compared.map(each => each.set)
+    == (old all_sets).filter(set => is_compared(set, method))
+  claim result.set_aside.map(each => each.set)
+    == (old all_sets).filter(set => is_set_aside(set, method))
   claim result.uncompared.map(each => each.set)
-    == all_sets.filter(set => not set.offers_comparison())
+    == (old all_sets).filter(set => not set.offers_comparison())
 
   // The probability is the same exact share if the sets that offer no comparison are counted too.
-  spec kept = all_sets.filter(set => not is_set_aside(set, method))
+  spec kept = (old all_sets).filter(set => not is_set_aside(set, method))
   spec possible = sets.possible_gaps(kept, method)
   claim result.gap == kept.sum(set => set.weighted_gap(method))
   claim result.probability.numerator.value() * possible.size
